@@ -1,0 +1,194 @@
+// Reads a program's text, in the format that README.md describes.
+import scan { ParseError }
+import ./machine { BlockId, Comparison, Condition, Ending, Register }
+import ./program { Block, Function, Program }
+import ./source { Reader, Word }
+
+// The instructions that don't name a block. None of them can take a block's address, which is what
+// makes it safe to move blocks.
+type Operands = nothing | function | one | one_and_number | two | two_and_number | three
+
+table operands_of(mnemonic: Str) -> Operands? {
+  "add" or "sub" or "mul" or "div" or "rem" or "and" or "or" or "xor" => :three
+  "addi"                     => :two_and_number
+  "li"                       => :one_and_number
+  "mov" or "load" or "store" => :two
+  "in" or "out"              => :one
+  "call"                     => :function
+  "ret" or "halt"            => :nothing
+  else                       => none
+}
+
+// A function that may still get more blocks in the cold area. A label can be used before it's
+// defined, so until `link`, the targets in these blocks' endings are positions in `targets`.
+type Draft {
+  name: Str,
+  blocks: List<Block> = [],
+  hot_count: Size = 0,
+  labels: Map<Str, BlockId> = Map(),
+  targets: List<Word> = [],
+}
+
+pub fn parse(text: Str) -> Program fails ParseError {
+  var reader = Reader(text), drafts = List<Draft>(), names = Map<Str, Size>()
+  var is_cold = false, word = reader.start_line()
+  while word is some(keyword) {
+    if keyword.text == "cold" and not is_cold {
+      reader.end_line()
+      is_cold = true
+      word = reader.start_line()
+      continue
+    }
+
+    if keyword.text != "fn" { fail reader.error(keyword.at, "expected `fn` and a name") }
+    name = reader.word("a function's name")
+    reader.end_line()
+    position = names.get_or_insert(name.text, drafts.size)
+    if position == drafts.size { drafts.push(Draft { name: name.text }) }
+
+    edit draft = drafts[position]
+    already_here = if is_cold { draft.blocks.size - draft.hot_count } else { draft.hot_count }
+    if already_here > 0 {
+      fail reader.error(name.at, "`{name.text}` is already in this area")
+    }
+
+    word = draft.read_blocks(edit reader, text, name)
+    if not is_cold { draft.hot_count = draft.blocks.size }
+  }
+
+  var functions = List<Function>()
+  for draft in take drafts { functions.push(draft.link(reader)) }
+  Program { functions, names }
+}
+
+// Reads the blocks under a `fn` line. Returns the `fn` or `cold` that follows them, if there is
+// one.
+fn Draft.read_blocks(edit self, edit reader: Reader, take text: Str, name: Word) -> Word? {
+  var block: OpenBlock? = none
+  loop {
+    word = reader.start_line()
+    if word is some(label) and reader.eat_colon() {
+      if block is some(finished) { @add(finished, reader, text) }
+      block = OpenBlock { label, text_end: reader.end_line() }
+    } else if word is some(mnemonic) and mnemonic.text != "fn" and mnemonic.text != "cold" {
+      edit open = block else fail reader.error(mnemonic.at, "a block has to begin with a label")
+      open.read_instruction(edit reader, mnemonic, edit @targets)
+    } else {
+      last = block else fail reader.error(name.at, "`{name.text}` has no blocks")
+      if last.ending.can_fall() {
+        fail reader.error(last.label.at, "`{last.label.text}` can run off the end of `{name.text}`")
+      }
+
+      @add(last, reader, text)
+      return word
+    }
+  }
+}
+
+fn Draft.add(edit self, block: OpenBlock, reader: Reader, text: Str) {
+  from block, text
+
+  label = block.label
+  if @labels.put(label.text, @blocks.size) is not none {
+    fail reader.error(label.at, "`{@name}` already has a block called `{label.text}`")
+  }
+
+  @blocks.push(Block {
+    label: label.text,
+    text: text[label.at..block.text_end],
+    instruction_count: block.instruction_count,
+    ending: block.ending,
+  })
+}
+
+// Makes each ending's targets the blocks that their labels name.
+fn Draft.link(take self, reader: Reader) -> Function {
+  Draft { name, blocks: unlinked, hot_count, labels, targets } = take self
+  ids = targets.map(target => {
+    labels.get(target.text)
+      else fail reader.error(target.at, "`{name}` has no block called `{target.text}`")
+  })
+
+  var blocks = unlinked
+  for edit block in blocks {
+    block.ending = match block.ending {
+      :stop => :stop
+      :fall => :fall
+      :jump(target) => :jump(ids[target])
+      :branch(comparison, target) => :branch(comparison, ids[target])
+      :branch_and_jump(comparison, target, other) =>
+        :branch_and_jump(comparison, ids[target], ids[other])
+    }
+  }
+
+  Function { name, blocks, hot_count, labels }
+}
+
+// The block that's being read.
+type OpenBlock { label: Word, text_end: Size, instruction_count: Size = 0, ending: Ending = :fall }
+
+fn OpenBlock.read_instruction(
+  edit self,
+  edit reader: Reader,
+  mnemonic: Word,
+  edit targets: List<Word>,
+) {
+  if mnemonic.text == "jmp" and @ending.can_fall() {
+    target = read_target(edit reader, edit targets)
+    @ending = match @ending {
+      :branch(comparison, first) => :branch_and_jump(comparison, first, target)
+      else => :jump(target)
+    }
+  } else if @ending is not :fall {
+    fail reader.error(mnemonic.at, "the block has ended, so a label has to come next")
+  } else if operands_of(mnemonic.text) is some(operands) {
+    read_operands(edit reader, operands)
+    @text_end = reader.end_line()
+    @instruction_count += 1
+    if mnemonic.text is "ret" | "halt" { @ending = :stop }
+  } else if Condition.from_name(mnemonic.text) is some(condition) {
+    left = read_register(edit reader)
+    reader.comma()
+    right = read_register(edit reader)
+    reader.comma()
+    @ending = :branch(Comparison { condition, left, right }, read_target(edit reader, edit targets))
+  } else {
+    fail reader.error(mnemonic.at, "there's no instruction called `{mnemonic.text}`")
+  }
+}
+
+// Reads the label that ends a line, and returns its position in `targets`.
+fn read_target(edit reader: Reader, edit targets: List<Word>) -> Size {
+  targets.push(reader.word("a label"))
+  reader.end_line()
+  targets.size - 1
+}
+
+fn read_operands(edit reader: Reader, operands: Operands) {
+  registers = match operands {
+    :nothing | :function => 0
+    :one | :one_and_number => 1
+    :two | :two_and_number => 2
+    :three => 3
+  }
+
+  for position in 0..registers {
+    if position > 0 { reader.comma() }
+    _ = read_register(edit reader)
+  }
+
+  if operands is :function { _ = reader.word("a function's name") }
+  if operands is :one_and_number | :two_and_number {
+    reader.comma()
+    _ = reader.number()
+  }
+}
+
+fn read_register(edit reader: Reader) -> Register {
+  word = reader.word("a register")
+  match word.text.bytes {
+    ['r', digit] if digit is '0'..='9' => digit - '0'
+    ['r', '1', digit] if digit is '0'..='5' => 10 + (digit - '0')
+    else => fail reader.error(word.at, "expected a register from r0 to r15")
+  }
+}

@@ -1,0 +1,89 @@
+const sample = """
+  ; Every kind of ending.
+  fn main
+  start:
+    li r15, -7  ; kept
+  loop:  ; also kept
+    addi r1, r1, 1
+    blt r1, r15, loop  ; dropped
+  test:
+    beq r0,r10,oops
+    jmp done
+  done:
+    call helper
+    halt
+
+  cold
+  fn helper
+  fn:
+    ret
+  fn main
+  oops:
+    jmp done
+  """
+
+test "a program is split into functions, areas and blocks" {
+  program = parse(sample)
+  expect program.functions.map(function => (function.name, function.hot_count))
+    == [("main", 4), ("helper", 0)]
+
+  blocks = program.functions[0].blocks
+  expect blocks.map(block => block.label) == ["start", "loop", "test", "done", "oops"]
+  expect blocks.map(block => block.instruction_count) == [1, 1, 0, 2, 0]
+  expect blocks[0].text == "start:\n  li r15, -7  ; kept"
+  expect blocks[1].text == "loop:  ; also kept\n  addi r1, r1, 1"
+  expect blocks.map(block => block.ending) == [
+    :fall,
+    :branch(Comparison { condition: :blt, left: 1, right: 15 }, 1),
+    :branch_and_jump(Comparison { condition: :beq, left: 0, right: 10 }, 4, 3),
+    :stop,
+    :jump(3),
+  ]
+}
+
+test "lines may end in CR LF, and a program may be empty" {
+  expect parse(sample.replace("\n", "\r\n")).functions[0].blocks.size == 5
+  expect parse(each("", "; nothing\n\n", "cold")).functions.is_empty()
+}
+
+// Returns the line and the message with which a program is refused. A `/` stands for a line break.
+fn refusal(lines: Str) -> Text {
+  _ = parse(lines.replace("/", "\n")) catch e { return "{e.line}: {e.message}" }
+  "accepted"
+}
+
+test "a function that's badly put together is refused" {
+  expect refusal("a:/ret") == "1: expected `fn` and a name"
+  expect refusal("cold/cold") == "2: expected `fn` and a name"
+  expect refusal("fn") == "1: expected a function's name"
+  expect refusal("fn f/fn g/a:/ret") == "1: `f` has no blocks"
+  expect refusal("fn f/a:/ret/cold/fn f") == "5: `f` has no blocks"
+  expect refusal("fn f/ret") == "2: a block has to begin with a label"
+  expect refusal("fn f/a:/ret/fn f/b:/ret") == "4: `f` is already in this area"
+  expect refusal("cold/fn f/a:/ret/fn f/b:/ret") == "5: `f` is already in this area"
+  expect refusal("fn f/a:/ret/cold/fn f/a:/ret") == "6: `f` already has a block called `a`"
+  expect refusal("fn f/a:/jmp b/fn g/b:/ret") == "3: `f` has no block called `b`"
+}
+
+test "a block can't run off the end of its function, or from one area into the other" {
+  expect refusal("fn f/a:/out r1") == "2: `a` can run off the end of `f`"
+  expect refusal("fn f/a:/beq r1, r2, a/fn g/b:/ret") == "2: `a` can run off the end of `f`"
+  expect refusal("fn f/a:/cold/fn f/b:/ret") == "2: `a` can run off the end of `f`"
+}
+
+test "only a jump can follow a branch, and nothing can follow that" {
+  lines = each("ret/ret", "halt/jmp a", "jmp a/jmp a", "beq r1, r2, a/ret", "beq r1, r2, a/bne r1")
+  expect refusal("fn f/a:/{lines}") == "4: the block has ended, so a label has to come next"
+}
+
+test "a bad instruction is refused" {
+  expect refusal("fn f/a:/jump a") == "3: there's no instruction called `jump`"
+  expect refusal("fn f/a:/out {each("r16", "r01", "a")}") == "3: expected a register from r0 to r15"
+  expect refusal("fn f/a:/add r1, r2") == "3: expected a comma"
+  expect refusal("fn f/a:/li r1, {each("a", "-", "9223372036854775808")}")
+    == "3: expected a number that fits in 64 bits"
+  expect refusal("fn f/a:/ret r1") == "3: expected the end of the line"
+  expect refusal("fn f/a: ret") == "2: expected the end of the line"
+  expect refusal("fn f/a:/jmp") == "3: expected a label"
+  expect refusal("fn f/a:/é") == "3: expected a word"
+}

@@ -1,0 +1,21 @@
+// A program as it was read.
+import ./machine { BlockId, Ending, Exit }
+
+// `text` is the label and the instructions before the ending, exactly as they were written.
+// `instruction_count` doesn't include the ending either.
+pub data Block { label: Str, text: Str, instruction_count: Size, ending: Ending }
+
+// The blocks are in their written order, and the first `hot_count` of them are in the hot area.
+pub data Function { name: Str, blocks: List<Block>, hot_count: Size, labels: Map<Str, BlockId> }
+  where 0 < blocks.size and hot_count <= blocks.size
+
+pub data Program { functions: List<Function>, names: Map<Str, Size> }
+
+// Returns the block that's written straight after this one, in the same area.
+pub fn Function.next(self, id: BlockId) -> BlockId? {
+  if id + 1 < @blocks.size and id + 1 != @hot_count { id + 1 } else { none }
+}
+
+pub fn Function.exit(self, id: BlockId) -> Exit {
+  @blocks[id].ending.exit(@next(id)) else panic("the parser refuses a block that can run off")
+}

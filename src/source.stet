@@ -1,0 +1,67 @@
+// Reads the lines and words that programs and profiles are made of.
+import scan
+
+const blanks = ascii_set(" \t\r")
+const word_bytes = ascii_set_where(c => c is 'a'..='z' | 'A'..='Z' | '0'..='9' | '_' | '.' | '$')
+const digits = ascii_set("0123456789")
+
+// A word, and its offset in the file for use in a message.
+pub data Word { text: Str, at: Size }
+
+pub type Reader { scanner: scan.Scanner }
+
+pub fn Reader.new(text: Str) -> Reader { Reader { scanner: scan.new(text) } }
+
+pub fn Reader.error(self, at: Size, message: Str) -> scan.ParseError {
+  @scanner.error_at(at, message)
+}
+
+// Passes over blank lines and comments, and returns the next line's first word.
+pub fn Reader.start_line(edit self) -> Word? {
+  loop {
+    @skip_comment()
+    if @scanner.is_at_end() { return none }
+    if not @scanner.eat("\n") { return @word("a word") }
+  }
+}
+
+// Fails if anything but a comment is left on the line. Returns the offset of the line's end.
+pub fn Reader.end_line(edit self) -> ignorable Size {
+  @skip_comment()
+  end = @scanner.offset()
+  if not @scanner.eat("\n") and not @scanner.is_at_end() {
+    fail @scanner.error("expected the end of the line")
+  }
+
+  end
+}
+
+// `wanted` says what the word is for, in case there's none.
+pub fn Reader.word(edit self, wanted: Str) -> Word {
+  @scanner.skip_while(blanks)
+  at = @scanner.offset()
+  text = @scanner.eat_while(word_bytes)
+  if text.is_empty() { fail @scanner.error("expected {wanted}") }
+  Word { text, at }
+}
+
+pub fn Reader.number(edit self) -> Int {
+  @scanner.skip_while(blanks)
+  at = @scanner.offset()
+  _ = @scanner.eat("-")
+  @scanner.skip_while(digits)
+  @scanner.text_since(at).to_int() else fail @error(at, "expected a number that fits in 64 bits")
+}
+
+// Returns true if the word that was just read is a label, and then passes over its colon.
+pub fn Reader.eat_colon(edit self) -> Bool { @scanner.eat(":") }
+
+pub fn Reader.comma(edit self) {
+  @scanner.skip_while(blanks)
+  if not @scanner.eat(",") { fail @scanner.error("expected a comma") }
+}
+
+fn Reader.skip_comment(edit self) {
+  @scanner.skip_while(blanks)
+  if @scanner.peek_byte() == ';' { _ = @scanner.eat_until('\n') }
+}
