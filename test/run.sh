@@ -19,9 +19,10 @@ expect_text() {
 }
 
 printf 'fn main\nstart:\n  halt\n' > in
-expect_exit 0 "$PROGRAM" in
+expect_exit 0 "$PROGRAM" in -o new
+expect_text new halt
 
-expect_exit 2 "$PROGRAM" missing
+expect_exit 2 "$PROGRAM" missing -o new
 expect_text err 'no such file or folder'
 
 expect_exit 0 "$PROGRAM" --help
