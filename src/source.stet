@@ -45,12 +45,15 @@ pub fn Reader.word(edit self, wanted: Str) -> Word {
   Word { text, at }
 }
 
-pub fn Reader.number(edit self) -> Int {
+// Returns a number and its offset.
+pub fn Reader.number(edit self) -> (Int, Size) {
   @scanner.skip_while(blanks)
   at = @scanner.offset()
   _ = @scanner.eat("-")
   @scanner.skip_while(digits)
-  @scanner.text_since(at).to_int() else fail @error(at, "expected a number that fits in 64 bits")
+  number =
+    @scanner.text_since(at).to_int() else fail @error(at, "expected a number that fits in 64 bits")
+  (number, at)
 }
 
 // Returns true if the word that was just read is a label, and then passes over its colon.

@@ -1,0 +1,57 @@
+import ./parser
+
+const code = """
+  fn f
+  a:
+    blt r1, r2, a
+  b:
+    beq r1, r2, a
+  c:
+    ret
+  fn g
+  a:
+    ret
+  """
+
+test "counts go to their blocks, and what isn't listed never ran" {
+  expect parse("; a comment\nfn f 3\n  a: blt 90 10 ; another\n", parser.parse(code)) == [
+    Profile { calls: 3, branches: [Outcomes { held: 90, failed: 10 }, none, none] },
+    Profile { calls: 0, branches: [none] },
+  ]
+}
+
+test "counts for the opposite condition are swapped" {
+  expect parse("fn f 3\na: bge 90 10", parser.parse(code))[0].branches[0]
+    == Outcomes { held: 10, failed: 90 }
+}
+
+// Returns the line and the message with which a profile is refused. A `/` stands for a line break.
+fn refusal(lines: Str) -> Text {
+  _ = parse(lines.replace("/", "\n"), parser.parse(code)) catch e { return "{e.line}: {e.message}" }
+
+  "accepted"
+}
+
+test "a profile of some other program is refused" {
+  expect refusal("fn h 1") == "1: the program has no function called `h`"
+  expect refusal("fn g 1/b: beq 1 1") == "2: `g` has no block called `b`"
+  expect refusal("fn f 1/c: beq 1 1") == "2: `c` has no conditional branch"
+  expect refusal("fn f 1/a: {each("ble", "jmp")} 1 1") == "2: `a` branches by `blt`"
+}
+
+test "a badly written profile is refused" {
+  expect refusal("a: blt 1 1") == "1: a `fn` line has to come first"
+  expect refusal("fn f 1/a blt 1 1") == "2: expected `fn` or a label"
+  expect refusal("fn f 0/fn g 1/fn f 1") == "3: `f` is listed twice"
+  expect refusal("fn f 1/a: blt 0 0/a: bge 1 1") == "3: `a` is listed twice"
+  expect refusal("fn f 1/a: blt 1") == "2: expected a number that fits in 64 bits"
+  expect refusal("fn f 1/a: blt 1 1 1") == "2: expected the end of the line"
+  expect refusal("fn f -1") == "1: a count can't be negative"
+}
+
+test "each function's counts have to fit in 63 bits together" {
+  most = Int.max_value()
+  expect refusal("fn f {most - 2}/a: blt 1 1/fn g {most}") == "accepted"
+  expect refusal("fn f {most - 2}/a: blt 1 1/b: beq 0 1")
+    == "3: this function's counts add up to more than 2^63 - 1"
+}
