@@ -1,0 +1,144 @@
+// Runs a program's text, to see what it really does. It's written from README.md, and shares no
+// code with the tool, so that a mistake in the tool's parser or printer shows up too.
+
+// A function's name and a label.
+pub type Place = (Text, Text)
+
+// `words` is an instruction's mnemonic and operands. It's empty for the label itself.
+pub data Line { function: Text, label: Text, is_cold: Bool, words: List<Text> }
+
+pub data Run {
+  finished: Bool = false,
+  visited: List<Place> = [],
+  output: List<Int> = [],
+  calls: Map<Text, Int> = Map(),
+  taken_jumps: Map<Text, Int> = Map(),
+  branches: Map<Place, (Text, Int, Int)> = Map(),
+}
+
+pub fn lines_of(text: Str) -> List<Line> {
+  var lines = List<Line>(), function = "", label = "", is_cold = false
+  for line in text.lines() {
+    words: List<Text> = line.cut(';').0.replace(",", " ").words().map(word => "{word}")
+    first = words.first() else continue
+    if first == "cold" {
+      is_cold = true
+    } else if first == "fn" {
+      function = words[1]
+    } else if first.strip_suffix(":") is some(name) {
+      label = name
+      lines.push(Line { function, label, is_cold, words: [] })
+    } else {
+      lines.push(Line { function, label, is_cold, words })
+    }
+  }
+
+  lines
+}
+
+// Runs `main` until it halts or has entered `max_blocks` blocks. `in` gives 0 after the input ends.
+pub fn run(text: Str, input: [Int], max_blocks: Int) -> Run {
+  lines = lines_of(text)
+  var labels = Map<Place, Int>(), entries = Map<Text, Int>()
+  for at, line in lines {
+    _ = labels.get_or_insert((line.function, line.label), at)
+    _ = entries.get_or_insert(line.function, at)
+  }
+
+  var seen = Run {}, state = State {}, returns = List<Int>(), at = entries["main"]
+  seen.calls.increment("main")
+  while seen.visited.size < max_blocks {
+    line = lines[at]
+    place: Place = (line.function, line.label)
+    words = line.words
+    var target: Text? = none
+    match words.first() else "" {
+      "" => seen.visited.push(place)
+      "halt" => return Run { ..seen, finished: true }
+      "ret" => at = returns.pop() else return Run { ..seen, finished: true }
+      "call" => {
+        seen.calls.increment(words[1])
+        returns.push(at)
+        at = entries[words[1]]
+        continue
+      }
+      "jmp" => target = words[1]
+      "beq" | "bne" | "blt" | "bge" | "bgt" | "ble" => {
+        edit counts = seen.branches.get_or_insert(place, (words[0], 0, 0))
+        if holds(words[0], state.value(words[1]), state.value(words[2])) {
+          counts.1 += 1
+          target = words[3]
+        } else {
+          counts.2 += 1
+        }
+      }
+      "out" => seen.output.push(state.value(words[1]))
+      else => state.execute(words, input)
+    }
+
+    if target is some(label) {
+      seen.taken_jumps.increment(line.function)
+      at = labels[(line.function, label)]
+    } else {
+      // No program may run on into another function, or from one area into the other.
+      expect lines[at + 1].function == lines[at].function
+      expect lines[at + 1].is_cold == lines[at].is_cold
+      at += 1
+    }
+  }
+
+  seen
+}
+
+pub fn Run.profile(self) -> Text {
+  var text = ""
+  for function, calls in @calls {
+    text.add("fn {function} {calls}\n")
+    for (owner, label), (mnemonic, held, failed) in @branches {
+      if owner == function { text.add("  {label}: {mnemonic} {held} {failed}\n") }
+    }
+  }
+
+  text
+}
+
+fn holds(mnemonic: Str, left: Int, right: Int) -> Bool {
+  if left < right {
+    mnemonic is "bne" | "blt" | "ble"
+  } else if left == right {
+    mnemonic is "beq" | "bge" | "ble"
+  } else {
+    mnemonic is "bne" | "bge" | "bgt"
+  }
+}
+
+type State { registers: Map<Text, Int> = Map(), inputs_read: Size = 0 }
+
+fn State.value(self, register: Str) -> Int { @registers.get(register) else 0 }
+
+// Only the instructions that the tests' programs use are here.
+fn State.execute(edit self, words: [Text], input: [Int]) {
+  value = match words[0] {
+    "li" => words[2].to_int() else panic("a number")
+    "addi" => @value(words[2]) + (words[3].to_int() else panic("a number"))
+    "add" => @value(words[2]) + @value(words[3])
+    "rem" => @value(words[2]) % @value(words[3])
+    "in" => {
+      @inputs_read += 1
+      input.get(@inputs_read - 1) else 0
+    }
+    else => panic("an instruction that isn't emulated")
+  }
+
+  @registers[words[1]] = value
+}
+
+const example: Str = embed "../examples/sum.s"
+const example_profile: Str = embed "../examples/sum.profile"
+
+test "the example's profile comes from a real run" {
+  seen = run(example, List.filled_by(1000, i => i + 1), 10_000)
+  expect seen.finished and seen.output == [500_500 + 16 * 62 * 63 / 2]
+  expect example_profile.ends_with(seen.profile())
+  expect seen.taken_jumps["main"] == 1000 + 1000 + 938 + 1000
+}

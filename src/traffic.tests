@@ -1,0 +1,42 @@
+import ./parser
+import ./profile as profiles
+import ./samples
+
+// Returns the exits of each block of one function, or none if it never ran. A `/` is a line break.
+fn exits(code: Str, counts: Str) -> List<Int?> {
+  text = "fn f/{code}".replace("/", "\n")
+  program = parser.parse(text)
+  profile = profiles.parse(counts.replace("/", "\n"), program)[0]
+  of(program.functions[0], profile)
+    .map(block => if block.has_run { Int(block.exits) } else { none })
+}
+
+test "counts are passed along jumps, whichever way those point" {
+  expect exits("a:/beq r1, r2, d/b:/jmp d/c:/jmp e/d:/jmp c/e:/ret", "fn f 10/a: beq 3 7")
+    == [10, 7, 10, 10, 0]
+  expect exits("a:/jmp c/b:/c:/ret", "fn f 5") == [5, none, 0]
+  expect exits("a:/jmp c/b:/c:/ret", "") == [none, none, none]
+}
+
+test "a loop with no branch is gone round once for each arrival" {
+  expect exits("a:/beq r1, r2, c/b:/c:/jmp b/d:/jmp d", "fn f 5/a: beq 2 3") == [5, 5, 5, none]
+}
+
+test "counts that don't add up are taken as they are" {
+  code = "a:/ret/b:/beq r1, r2, a/c:/bne r1, r2, b/d:/ret"
+  expect exits(code, "fn f 0/b: beq 0 4") == [0, 4, 0, none]
+}
+
+test "the counts are those of a real run" (seed: u32) {
+  sample = samples.sample(seed)
+  program = parser.parse(sample.text)
+  counted = profiles.parse(sample.run.profile(), program)
+  for position, function in program.functions {
+    for id, block in of(function, counted[position]) {
+      label = function.blocks[id].label
+      visits = sample.run.visited.count(place => place.0 == function.name and place.1 == label)
+      expect block.has_run == (visits > 0)
+      expect block.exits == if block.exit is :stop { 0 } else { visits }
+    }
+  }
+}
