@@ -1,33 +1,47 @@
 import cli
 import io
+import scan
 import system
-import ./layout
 import ./parser
 import ./printer
+import ./profile
+import ./report
+import ./rewrite
 
-// Checks a program, and writes it out again.
+// Reorders each function's blocks so that its common paths run straight through, and prints a
+// comparison of the program before and after.
 data Options {
   program: cli.File,
+  profile: cli.File,
   out: cli.File,  // where to write the new program
 }
 
-Options is cli.Cli { program as "PROGRAM", out as "-o --out" }
+Options is cli.Cli {
+  program as "PROGRAM", profile as "PROFILE", out as "-o --out"
+}
 
 // The ways that a run can fail. Each one holds the message for the user.
 type Failure = bad_input(Text) | bad_file(Text) | write_failed(Text)
 
 fn run(options: Options) {
-  text = read_input(options.program, options.out)
-  program = parser.parse(text) catch e {
-    fail Failure.bad_input("{options.program.text()}:{e.line}:{e.column}: {e.message}")
-  }
+  program_text = read_input(options.program, options.out)
+  profile_text = read_input(options.profile, options.out)
+  program = parser.parse(program_text) catch e { fail mistake(options.program, e) }
+  profiles = profile.parse(profile_text, program) catch e { fail mistake(options.profile, e) }
+  rewritten = rewrite.of(program, profiles)
+  {
+    io.save_or_print(options.out.path(), add => {
+      printer.print(program, rewritten.layouts, piece => add(piece))
+    })
 
-  layouts = program.functions.map(layout.as_written)
-  io.save_or_print(options.out.path(), add => {
-    printer.print(program, layouts, piece => add(piece))
-  }) catch e {
+    io.with_stdout(add => add(report.text(rewritten.rows)))
+  } catch e {
     fail Failure.write_failed("{e}")
   }
+}
+
+fn mistake(file: cli.File, error: scan.ParseError) -> Failure {
+  :bad_input("{file.text()}:{error.line}:{error.column}: {error.message}")
 }
 
 fn read_input(file: cli.File, out: cli.File) -> Text {

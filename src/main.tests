@@ -2,14 +2,21 @@
 import server/scenarios { CommandResult, check_all_or_nothing, read_file, run_command, write_file }
 
 const program = "fn f\na:\n  ret\n\n"
+const comparison = """
+  function  taken jumps  after  change  hot bytes  after  change
+  f                   0      0       =          4      4       =
+  (total)             0      0       =          4      4       =
+
+  """
 
 fn with_tool(scene: fn()) {
-  scenarios.run(main, autostart: false, files: [("in.s", program), ("out.s", "old")], scene)
+  files: List<(Str, Str)> = [("in.s", program), ("counts", "fn f 1"), ("out.s", "old")]
+  scenarios.run(main, autostart: false, files: files.map(x => (x.0, x.1.bytes)), scene)
 }
 
-test "the program is written to the output" with scenarios {
+test "the program is written to the output, and the comparison is printed" with scenarios {
   with_tool(() => {
-    expect run_command("in.s -o out.s") == CommandResult {}
+    expect run_command("in.s counts -o out.s") == CommandResult { stdout: comparison }
     expect read_file("out.s") == program
   })
 }
@@ -17,28 +24,36 @@ test "the program is written to the output" with scenarios {
 test "a mistake is reported with its place, and nothing is written" with scenarios {
   with_tool(() => {
     write_file("bad.s", "fn f\na:\n  jmp b\n")
-    expect run_command("bad.s -o out.s")
+    expect run_command("bad.s counts -o out.s")
       == CommandResult { exit_code: 1, stderr: "hotpath: bad.s:3:7: `f` has no block called `b`\n" }
+    write_file("bad", "fn f 1\nfn g 1\n")
+    expect run_command("in.s bad -o out.s") == CommandResult {
+      exit_code: 1,
+      stderr: "hotpath: bad:2:4: the program has no function called `g`\n",
+    }
+
     expect read_file("out.s") == "old"
   })
 }
 
 test "an input is never overwritten" with scenarios {
   with_tool(() => {
-    expect run_command("in.s -o ./in.s")
+    expect run_command("in.s counts -o ./in.s")
       == CommandResult { exit_code: 2, stderr: "hotpath: the output would overwrite in.s\n" }
+    expect run_command("in.s counts -o counts")
+      == CommandResult { exit_code: 2, stderr: "hotpath: the output would overwrite counts\n" }
   })
 }
 
 test "a file that can't be read or written is named" with scenarios {
   with_tool(() => {
-    expect run_command("x.s -o out.s")
+    expect run_command("x.s counts -o out.s")
       == CommandResult { exit_code: 2, stderr: "hotpath: \"x.s\": no such file or folder\n" }
-    expect run_command("in.s -o x/out.s")
+    expect run_command("in.s counts -o x/out.s")
       == CommandResult { exit_code: 3, stderr: "hotpath: \"x/out.s\": no such file or folder\n" }
   })
 }
 
 test "whatever fails, the output is the old file or the whole new one" with scenarios {
-  with_tool(() => check_all_or_nothing("in.s -o out.s"))
+  with_tool(() => check_all_or_nothing("in.s counts -o out.s"))
 }

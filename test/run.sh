@@ -19,10 +19,12 @@ expect_text() {
 }
 
 printf 'fn main\nstart:\n  halt\n' > in
-expect_exit 0 "$PROGRAM" in -o new
+printf 'fn main 1\n' > counts
+expect_exit 0 "$PROGRAM" in counts -o new
+expect_text out total
 expect_text new halt
 
-expect_exit 2 "$PROGRAM" missing -o new
+expect_exit 2 "$PROGRAM" missing counts -o new
 expect_text err 'no such file or folder'
 
 expect_exit 0 "$PROGRAM" --help

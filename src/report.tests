@@ -1,0 +1,12 @@
+test "a change is shown to a tenth of a percent" {
+  expect change(3, 1) == "-66.7%" and change(8, 0) == "-100.0%" and change(8, 20) == "+150.0%"
+  expect change(0, 0) == "=" and change(5, 5) == "=" and change(0, 4) == "new"
+  expect change(1_000_000, 999_999) == "-0.0%"
+}
+
+test "the total can pass 64 bits" {
+  before = Cost { taken_jumps: Int.max_value(), hot_bytes: 8 }
+  row = Row { name: "f", before, after: Cost { taken_jumps: 1, hot_bytes: 12 } }
+  expect text([row, row, row]).lines()[4].words().list()
+    == ["(total)", "27670116110564327421", "3", "-100.0%", "24", "36", "+50.0%"]
+}
