@@ -1,5 +1,5 @@
 // Where a function's blocks are placed, and how each of them ends there.
-import ./machine { BlockId, Ending }
+import ./machine { BlockId, Ending, Registers }
 import ./program { Function }
 
 pub data Placed { block: BlockId, ending: Ending }
@@ -7,7 +7,39 @@ pub data Placed { block: BlockId, ending: Ending }
 // The function starts at the first hot block, or at the first cold one if none is hot.
 pub data Layout { hot: List<Placed>, cold: List<Placed> }
 
+pub spec fn Layout.keeps_successors(self, function: Function) -> Bool {
+  leads_as_written(@hot, function) and leads_as_written(@cold, function)
+}
+
+// Whatever is in the registers, each block here leads where it did in the function as it was read.
+pub spec fn leads_as_written(area: [Placed], function: Function) -> Bool {
+  every at, placed in area {
+    placed.block < function.blocks.size and every registers: Registers {
+      placed.ending.step(block_after(area, at), registers)
+        == function.blocks[placed.block].ending.step(function.next(placed.block), registers)
+    }
+  }
+}
+
+spec fn block_after(area: [Placed], at: Int) -> BlockId? {
+  if 0 <= at + 1 < area.size { area[at + 1].block } else { none }
+}
+
+pub spec fn Layout.has_each_block_once(self, function: Function) -> Bool {
+  every id in 0..function.blocks.size {
+    @hot.count(placed => placed.block == id) + @cold.count(placed => placed.block == id) == 1
+  }
+}
+
+pub spec fn Layout.starts_at_entry(self) -> Bool {
+  if @hot.size > 0 { @hot[0].block == 0 } else { @cold.size > 0 and @cold[0].block == 0 }
+}
+
 pub fn as_written(function: Function) -> Layout {
+  claim result.keeps_successors(function)
+  claim result.has_each_block_once(function)
+  claim result.starts_at_entry()
+
   Layout {
     hot: written_area(function, 0, function.hot_count),
     cold: written_area(function, function.hot_count, function.blocks.size),

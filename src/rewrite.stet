@@ -1,6 +1,7 @@
 // The whole job, from a program and its profile to new layouts and their costs.
 import ./cost
 import ./layout { Layout }
+import ./optimizer
 import ./profile { Profile }
 import ./program { Program }
 import ./report
@@ -11,11 +12,20 @@ pub data Rewrite { layouts: List<Layout>, rows: List<report.Row> }
 
 pub fn of(program: Program, profiles: [Profile]) -> Rewrite {
   require profiles.size == program.functions.size
+  claim result.layouts.size == program.functions.size
+  claim every position, chosen in result.layouts {
+    function = program.functions[position]
+    chosen.keeps_successors(function)
+      and chosen.has_each_block_once(function)
+      and chosen.starts_at_entry()
+  }
+
+  claim every row in result.rows { row.after.taken_jumps <= row.before.taken_jumps }
 
   var layouts = List<Layout>(), rows = List<report.Row>()
   for position, function in program.functions {
     counts = traffic.of(function, profiles[position])
-    chosen = layout.as_written(function)
+    chosen = optimizer.best_layout(function, counts)
     rows.push(report.Row {
       name: function.name,
       before: cost.of(function, counts, layout.as_written(function)),

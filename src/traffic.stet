@@ -9,11 +9,18 @@ import ./program { Function }
 // exits, if it stops or if the profile leaves out its branch.
 pub data Traffic { exit: Exit, has_run: Bool, exits: Count, held: Count } where held <= exits
 
+// Each item has the exit of the block at its position, and no block has run unless the entry has.
+pub spec fn describes(traffic: [Traffic], function: Function) -> Bool {
+  traffic.size == function.blocks.size and every id, block in traffic {
+    function.blocks[id].ending.exit(function.next(id)) == block.exit
+      and (traffic[0].has_run or not block.has_run)
+  }
+}
+
 // Returns the traffic of each of the function's blocks.
 pub fn of(function: Function, profile: Profile) -> List<Traffic> {
   require profile.branches.size == function.blocks.size
-  claim result.size == function.blocks.size
-  claim every id, block in result { function.exit(id) == block.exit }
+  claim describes(result, function)
 
   arrivals = count_arrivals(function, profile)
   var traffic = List.filled_by(function.blocks.size, id => {
