@@ -1,4 +1,5 @@
 // Chooses a function's new layout.
+import ./chains
 import ./cost
 import ./layout { Layout, Placed }
 import ./machine { BlockId }
@@ -15,13 +16,17 @@ pub fn best_layout(function: Function, traffic: [Traffic]) -> Layout {
   // Either the function is left as it was, or its cold area has just the blocks that never ran.
   claim result == layout.as_written(function) or is_split(result, traffic)
 
+  // Chains are built greedily, and can do worse than the order that the function already has.
+  ranks = chains.ranks(traffic)
+  chained = arrange(function, traffic, id => ranks[id])
+  in_order = arrange(function, traffic, id => id)
+  chained_jumps = cost.taken_jumps(traffic, chained)
+  in_order_jumps = cost.taken_jumps(traffic, in_order)
+
+  // Moving only the blocks that never ran shouldn't cost a jump, but the rule doesn't rest on that.
   written = layout.as_written(function)
-  split = arrange(function, traffic, id => id)
-  if cost.taken_jumps(traffic, split) <= cost.taken_jumps(traffic, written) {
-    split
-  } else {
-    written
-  }
+  if min(chained_jumps, in_order_jumps) > cost.taken_jumps(traffic, written) { return written }
+  if chained_jumps < in_order_jumps { chained } else { in_order }
 }
 
 spec fn is_split(layout: Layout, traffic: [Traffic]) -> Bool {

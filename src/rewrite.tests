@@ -86,3 +86,43 @@ test "a block that never ran moves out, and the branch around it is flipped" {
 test "with an empty profile, everything moves out" {
   expect rewritten("fn f\na:\n  jmp b\nb:\n  ret\n", "").text == "cold\n\nfn f\na:\nb:\n  ret\n\n"
 }
+
+test "no function takes more jumps in a real run than it did" (seed: u32) {
+  given = sample(seed)
+  after = emulator.run(rewritten(given.text, given.run.profile()).text, given.input, max_blocks)
+  for function, taken in after.taken_jumps { expect taken <= given.run.taken_jumps[function] }
+}
+
+test "chains are used only if they take fewer jumps, but a block that never ran moves anyway" {
+  code = "fn f\nz:\n  beq r1, r2, x\na:\n  blt r1, r2, c\nb:\n  out r1\nc:\n  ret\nx:\n  halt\n"
+  same_order = code.replace("x:\n", "\ncold\n\nfn f\nx:\n") + "\n"
+
+  // With b moved aside, each visit to it would take two jumps, in place of one for each skip.
+  expect rewritten(code, "fn f 90\nz: beq 0 90\na: blt {each("50 40", "60 30")}").text == same_order
+  expect rewritten(code, "fn f 90\nz: beq 0 90\na: blt 61 29").text
+    .contains("a:\n  bge r1, r2, b\nc:\n  ret\nb:\n  out r1\n  jmp c\n")
+}
+
+// A sampled or stale profile needn't add up, and its counts can be huge.
+test "any counts at all give a program that does the same, with no more jumps" (seed: u32) {
+  given = sample(seed)
+  var rng = random.new(seed), counts = ""
+  choices = [0, 0, 1, 2, 1000, Int.max_value() / 25]
+  for line in emulator.lines_of(given.text).sorted_by(line => line.function[..]) {
+    if not counts.contains("fn {line.function} ") {
+      counts.add("fn {line.function} {choices[rng.below(6)]}\n")
+    }
+
+    if line.words.first() is some(word) and word.starts_with("b") {
+      counts.add("{line.label}: {word} {choices[rng.below(6)]} {choices[rng.below(6)]}\n")
+    }
+  }
+
+  first = rewritten(given.text, counts)
+  expect emulator.run(first.text, given.input, max_blocks).visited == given.run.visited
+  for (function, before, _) in rewritten(first.text, counts).costs {
+    expect first.costs.any(costs => costs.0 == function and costs.2 == before)
+  }
+
+  expect first.costs.all(costs => costs.2.taken_jumps <= costs.1.taken_jumps)
+}

@@ -1,0 +1,80 @@
+import random
+import ./machine { Comparison }
+
+const equal = Comparison { condition: :beq, left: 0, right: 1 }
+const stop = Traffic { exit: :stop, has_run: true, exits: 0, held: 0 }
+
+fn go(target: BlockId, count: Count) -> Traffic {
+  Traffic { exit: :go(target), has_run: true, exits: count, held: 0 }
+}
+
+fn fork(if_held: BlockId, held: Count, if_not: BlockId, failed: Count) -> Traffic {
+  Traffic { exit: :fork(equal, if_held, if_not), has_run: true, exits: held + failed, held }
+}
+
+test "the common arm of an if-else runs straight through" {
+  expect ranks([fork(2, 90, 1, 10), go(3, 10), go(3, 90), stop]) == [0, 3, 1, 2]
+}
+
+test "a loop's test moves to its foot, where it needs no jump" {
+  expect ranks([go(1, 1), fork(3, 1, 2, 99), go(1, 99), stop]) == [0, 2, 1, 3]
+}
+
+test "nothing goes in front of the entry" {
+  expect ranks([fork(2, 1, 1, 99), go(0, 99), stop]) == [0, 1, 2]
+}
+
+test "the rarest chain is last" {
+  blocks = [fork(1, 1, 2, 99), go(4, 1), fork(3, 9, 4, 90), go(4, 9), stop]
+  expect ranks(blocks) == [0, 4, 1, 3, 2]
+}
+
+// The same job, done plainly with a list for each chain. Returns the blocks in their new order.
+fn plain_order(blocks: [Traffic]) -> List<Int> {
+  var edges = List<(Int, Int, Int, Int)>()
+  for id, block in blocks {
+    match block.exit {
+      :stop => {}
+      :go(target) => edges.push((block.exits, 0, id, target))
+      :fork(_, if_held, if_not) => {
+        edges.push((block.exits - block.held, 1, id, if_not))
+        edges.push((block.held, 1, id, if_held))
+      }
+    }
+  }
+
+  used = edges.filter(edge => edge.0 > 0).sorted_by(edge => (-edge.0, edge.1))
+  var chains = List<List<Int>>.filled_by(blocks.size, id => [id])
+  for (_, _, source, target) in used {
+    front = chains.find_where(chain => chain.last() == source) else continue
+    back = chains.find_where(chain => chain.first() == target) else continue
+    if front != back and target != 0 {
+      chains[front] = chains[front] + chains[back]
+      chains.remove(back)
+    }
+  }
+
+  var order = List<Int>(), mentioned: List<Int> = [0]
+  for (_, _, source, target) in used { mentioned.extend([source, target]) }
+  for id in mentioned {
+    for chain in chains {
+      if chain.has(id) and not order.has(id) { order.extend(chain) }
+    }
+  }
+
+  order
+}
+
+// The counts are small, so that there are many ties and unused edges.
+test "the ranks match a plain version's" (seed: u32) {
+  var rng = random.new(seed)
+  size = 1 + rng.below(20)
+  blocks = List.filled_by(size, _ => match rng.below(6) {
+    0 => stop
+    1 | 2 => go(rng.below(size), rng.below(6))
+    else => fork(rng.below(size), rng.below(6), rng.below(size), rng.below(6))
+  })
+
+  found = ranks(blocks)
+  for rank, id in plain_order(blocks) { expect found[id] == rank }
+}
