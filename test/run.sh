@@ -18,13 +18,30 @@ expect_text() {
   grep -qF -- "$2" "$1" || { echo "expected '$2' in $1, but got: $(cat "$1")"; exit 1; }
 }
 
-printf 'fn main\nstart:\n  halt\n' > in
-printf 'fn main 1\n' > counts
-expect_exit 0 "$PROGRAM" in counts -o new
-expect_text out total
-expect_text new halt
+examples=$(dirname "$0")/../examples
+cat > expected <<'END'
+function  taken jumps  after  change  hot bytes  after   change
+main             3938   1002  -74.6%         64     56   -12.5%
+complain            0      0       =         16      0  -100.0%
+note                0      0       =          8      8        =
+(total)          3938   1002  -74.6%         88     64   -27.3%
+END
+expect_exit 0 "$PROGRAM" "$examples/sum.s" "$examples/sum.profile" -o new.s
+diff expected out
+expect_text new.s 'blt r2, r0, negative'
 
-expect_exit 2 "$PROGRAM" missing counts -o new
+# A second pass has nothing left to gain.
+expect_exit 0 "$PROGRAM" new.s "$examples/sum.profile" -o newer.s
+diff new.s newer.s
+
+expect_exit 1 "$PROGRAM" new.s new.s -o newer.s
+expect_text err 'new.s:1:8: expected a number'
+
+ln -s new.s link.s
+expect_exit 2 "$PROGRAM" new.s "$examples/sum.profile" -o link.s
+expect_text err 'would overwrite'
+
+expect_exit 2 "$PROGRAM" missing "$examples/sum.profile" -o new.s
 expect_text err 'no such file or folder'
 
 expect_exit 0 "$PROGRAM" --help

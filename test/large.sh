@@ -1,0 +1,51 @@
+#!/bin/sh
+# Lays out a million blocks in each of three shapes, and checks totals that were worked out by hand.
+# A step that took quadratic time would never finish. It runs in an empty folder.
+set -eu
+
+blocks=${BLOCKS:-1000000}
+
+# Takes a name, and the taken jumps and hot bytes that the total should have, before and after.
+check() {
+  "$PROGRAM" "$1.s" "$1.profile" -o new.s > report
+  totals=$(awk '$1 == "(total)" { print $2, $3, $5, $6 }' report)
+  if [ "$totals" != "$2 $3 $4 $5" ]; then
+    echo "$1: expected the totals $2 $3 $4 $5, but got $totals"
+    exit 1
+  fi
+
+  if [ "$(grep -c ':$' new.s)" != "$(grep -c ':$' "$1.s")" ]; then
+    echo "$1: the number of blocks has changed"
+    exit 1
+  fi
+}
+
+# Writes units of four blocks, $2 to a function. Each skips one block that never ran, and one that
+# runs a tenth of the time.
+units() {
+  awk -v units=$((blocks / 4)) -v each="$2" -v profile="$1.profile" 'BEGIN {
+    for (i = 0; i < units; i++) {
+      if (i % each == 0) { print "fn f" i; print "fn f" i, 100 > profile }
+      print "check" i ":\n  load r1, r2\n  addi r2, r2, 8\n  bge r1, r0, test" i
+      print "error" i ":\n  call complain\n  halt"
+      print "test" i ":\n  and r3, r1, r4\n  bne r3, r0, check" i + 1
+      print "rare" i ":\n  add r5, r5, r1\n  store r2, r5"
+      if ((i + 1) % each == 0) print "check" i + 1 ":\n  ret"
+      print "check" i ": bge 100 0\ntest" i ": bne 90 10" > profile
+    }
+  }' > "$1.s"
+}
+
+n=$((blocks / 4))
+units small 5
+check small $((190 * n)) $((20 * n)) $((36 * n + 4 * n / 5)) $((32 * n + 4 * n / 5))
+units huge $n
+check huge $((190 * n)) $((20 * n)) $((36 * n + 4)) $((32 * n + 4))
+
+# One path of jumps, written backward.
+awk -v blocks="$blocks" 'BEGIN {
+  print "fn f\nstart:\n  jmp b" blocks "\nb0:\n  ret"
+  for (i = 1; i <= blocks; i++) print "b" i ":\n  jmp b" i - 1
+}' > jumps.s
+echo "fn f 7" > jumps.profile
+check jumps $((7 * (blocks + 1))) 0 $((4 * (blocks + 2))) 4
