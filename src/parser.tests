@@ -46,6 +46,10 @@ test "lines may end in CR LF, and a program may be empty" {
   expect parse(each("", "; nothing\n\n", "cold")).functions.is_empty()
 }
 
+test "a byte-order mark is ignored" {
+  expect parse("\u{feff}fn f\na:\n  ret").functions[0].blocks[0].text == "a:\n  ret"
+}
+
 // Returns the line and the message with which a program is refused. A `/` stands for a line break.
 fn refusal(lines: Str) -> Text {
   _ = parse(lines.replace("/", "\n")) catch e { return "{e.line}: {e.message}" }

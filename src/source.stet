@@ -1,6 +1,7 @@
 // Reads the lines and words that programs and profiles are made of.
 import scan
 
+const byte_order_mark = "\u{feff}"
 const blanks = ascii_set(" \t\r")
 const word_bytes = ascii_set_where(c => c is 'a'..='z' | 'A'..='Z' | '0'..='9' | '_' | '.' | '$')
 const digits = ascii_set("0123456789")
@@ -10,7 +11,11 @@ pub data Word { text: Str, at: Size }
 
 pub type Reader { scanner: scan.Scanner }
 
-pub fn Reader.new(text: Str) -> Reader { Reader { scanner: scan.new(text) } }
+pub fn Reader.new(text: Str) -> Reader {
+  var scanner = scan.new(text)
+  _ = scanner.eat(byte_order_mark)
+  Reader { scanner }
+}
 
 pub fn Reader.error(self, at: Size, message: Str) -> scan.ParseError {
   @scanner.error_at(at, message)
