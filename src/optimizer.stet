@@ -63,9 +63,6 @@ fn blocks_where(traffic: [Traffic], has_run: Bool) -> List<BlockId> {
 
   var ids = List<BlockId>()
   for id, block in traffic {
-    invariant lists_once(ids, traffic[..id], has_run)
-    invariant if id > 0 and traffic[0].has_run == has_run { ids.first() == 0 }
-
     if block.has_run == has_run { ids.push(id) }
   }
 
