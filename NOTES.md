@@ -18,3 +18,21 @@
 5. The report's numbers are those of the program that I gave and the one that was written.
 6. A program or profile with a mistake in it is refused, with the line at fault, and none of my
    files is damaged.
+
+## Other rules
+- Chains are used only if they take strictly fewer jumps than the written order does once its cold
+  blocks are gone. They're built greedily, so they needn't be the best order.
+- The entry's chain is first. The others follow in the order of the busiest edge that touches each.
+- Functions keep their order in each area, and cold blocks keep theirs. A function that never ran
+  moves to the cold area whole, and a block in the cold area that did run comes back.
+- A block ran if a count leads to it or from it. A function's entry ran if any of its blocks did.
+- Counts needn't add up, since a profile may be sampled. But one function's counts together can't
+  be more than 2^63 - 1.
+- A block with no branch is taken to have been left as often as it was reached, even if it calls a
+  function that halts. A loop with no branch is taken to be gone round once for each arrival.
+- A profile is refused if it names a function, a block or a condition that the program doesn't
+  have, or lists one twice.
+- A block's label and instructions are copied as they are, with the comments and line endings among
+  them. Branches and jumps are written anew, and their comments and all other comments are dropped.
+- The output can't be one of the inputs.
+- In the report, `=` means no change, and `new` means a rise from 0.
