@@ -5,7 +5,14 @@
 pub type Place = (Text, Text)
 
 // `words` is an instruction's mnemonic and operands. It's empty for the label itself.
-pub data Line { function: Text, label: Text, is_cold: Bool, words: List<Text> }
+// `index` is the line's position in the file, from 0.
+pub data Line { index: Size, function: Text, label: Text, is_cold: Bool, words: List<Text> }
+
+pub const conditions: List<Text> = ["beq", "bne", "blt", "bge", "bgt", "ble"]
+
+pub fn Line.is_branch(self) -> Bool { @words.first() is some(word) and conditions.has(word) }
+
+pub fn Line.names_a_block(self) -> Bool { @is_branch() or @words.first() == "jmp" }
 
 pub data Run {
   finished: Bool = false,
@@ -18,7 +25,7 @@ pub data Run {
 
 pub fn lines_of(text: Str) -> List<Line> {
   var lines = List<Line>(), function = "", label = "", is_cold = false
-  for line in text.lines() {
+  for index, line in text.lines() {
     words: List<Text> = line.cut(';').0.replace(",", " ").words().map(word => "{word}")
     first = words.first() else continue
     if first == "cold" {
@@ -27,9 +34,9 @@ pub fn lines_of(text: Str) -> List<Line> {
       function = words[1]
     } else if first.strip_suffix(":") is some(name) {
       label = name
-      lines.push(Line { function, label, is_cold, words: [] })
+      lines.push(Line { index, function, label, is_cold, words: [] })
     } else {
-      lines.push(Line { function, label, is_cold, words })
+      lines.push(Line { index, function, label, is_cold, words })
     }
   }
 
@@ -112,25 +119,49 @@ fn holds(mnemonic: Str, left: Int, right: Int) -> Bool {
   }
 }
 
-type State { registers: Map<Text, Int> = Map(), inputs_read: Size = 0 }
+type State {
+  registers: Map<Text, Int> = Map(),
+  memory: Map<Int, Int> = Map(),
+  inputs_read: Size = 0,
+}
 
 fn State.value(self, register: Str) -> Int { @registers.get(register) else 0 }
 
-// Only the instructions that the tests' programs use are here.
 fn State.execute(edit self, words: [Text], input: [Int]) {
+  if words[0] == "store" {
+    @memory[@value(words[1])] = @value(words[2])
+    return
+  }
+
   value = match words[0] {
     "li" => words[2].to_int() else panic("a number")
-    "addi" => @value(words[2]) + (words[3].to_int() else panic("a number"))
-    "add" => @value(words[2]) + @value(words[3])
-    "rem" => @value(words[2]) % @value(words[3])
+    "mov" => @value(words[2])
+    "addi" => @value(words[2]) +% (words[3].to_int() else panic("a number"))
+    "load" => @memory.get(@value(words[2])) else 0
     "in" => {
       @inputs_read += 1
       input.get(@inputs_read - 1) else 0
     }
-    else => panic("an instruction that isn't emulated")
+    else => calculate(words[0], @value(words[2]), @value(words[3]))
   }
 
   @registers[words[1]] = value
+}
+
+// README.md leaves overflow and division by 0 open. The tool never looks at what these instructions
+// do, so any fixed answer serves.
+fn calculate(mnemonic: Str, left: Int, right: Int) -> Int {
+  match mnemonic {
+    "add" => left +% right
+    "sub" => left -% right
+    "mul" => left *% right
+    "div" => left.checked_div(right) else 0
+    "rem" => if left.checked_div(right) is none { 0 } else { left % right }
+    "and" => left & right
+    "or" => left | right
+    "xor" => left ^ right
+    else => panic("an instruction that the machine doesn't have")
+  }
 }
 
 const example: Str = embed "../examples/sum.s"
@@ -141,4 +172,14 @@ test "the example's profile comes from a real run" {
   expect seen.finished and seen.output == [500_500 + 16 * 62 * 63 / 2]
   expect example_profile.ends_with(seen.profile())
   expect seen.taken_jumps["main"] == 1000 + 1000 + 938 + 1000
+}
+
+test "each instruction does what README.md says" {
+  var text = "fn main\na:\nin r1\nli r15, 6\n"
+  for mnemonic in "add sub mul div rem and or xor".words() {
+    text.add("{mnemonic} r3, r1, r15\nout r3\n")
+  }
+
+  text.add("addi r3, r1, -1\nmov r4, r3\nstore r15, r4\nload r5, r15\nout r5\nhalt\n")
+  expect run(text, [20], 2).output == [26, 14, 120, 3, 2, 4, 22, 18, 19]
 }

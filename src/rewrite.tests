@@ -49,15 +49,19 @@ test "the new program does what the old one did, even on input that it wasn't pr
   }
 }
 
-// Returns each block's label and instructions, apart from branches and jumps.
-fn contents(text: Str) -> Map<emulator.Place, List<List<Text>>> {
-  var blocks = Map<emulator.Place, List<List<Text>>>()
+// Returns each block's exact text, from its label to the last line before its branch or jump.
+fn contents(text: Str) -> List<(emulator.Place, Text)> {
+  raw = text.split('\n').list()
+  var blocks = List<(emulator.Place, Text)>(), label_index = 0
   for line in emulator.lines_of(text) {
-    if line.words.first() is some(word) and (word == "jmp" or word.starts_with("b")) { continue }
-    blocks.get_or_insert((line.function, line.label), []).push(line.words)
+    if line.names_a_block() { continue }
+    if line.words.is_empty() { label_index = line.index } else { _ = blocks.pop() }
+    blocks.push(
+      ((line.function, line.label), raw[label_index..=line.index].join("\n").trim_start())
+    )
   }
 
-  blocks
+  blocks.sorted()
 }
 
 test "every block is kept, and it's in the cold area just if it never ran" (seed: u32) {
@@ -81,6 +85,23 @@ test "a block that never ran moves out, and the branch around it is flipped" {
   code = "fn f\na:\n  blt r1, r2, c\nb:\n  out r1\nc:\n  ret\n"
   expect rewritten(code, "fn f 9\na: blt 9 0").text
     == "fn f\na:\n  bge r1, r2, b\nc:\n  ret\n\ncold\n\nfn f\nb:\n  out r1\n  jmp c\n\n"
+}
+
+test "every condition on every pair of registers goes the same way, flipped or not" {
+  condition = each(emulator.conditions)
+  for left in 0..16 {
+    for right in 0..16 {
+      code =
+        "fn main\na:\nin r{left}\nin r{right}\n{condition} r{left}, r{right}, c\nb:\nret\nc:\nret"
+      for counts in ["1 0", "0 1"] {
+        text = rewritten(code, "fn main 1\na: {condition} {counts}").text
+        expect text.contains(condition) == (counts == "0 1")
+        for input in [[-1, 1], [1, 1], [1, -1]] {
+          expect emulator.run(text, input, 3).visited == emulator.run(code, input, 3).visited
+        }
+      }
+    }
+  }
 }
 
 test "with an empty profile, everything moves out" {
@@ -113,8 +134,8 @@ test "any counts at all give a program that does the same, with no more jumps" (
       counts.add("fn {line.function} {choices[rng.below(6)]}\n")
     }
 
-    if line.words.first() is some(word) and word.starts_with("b") {
-      counts.add("{line.label}: {word} {choices[rng.below(6)]} {choices[rng.below(6)]}\n")
+    if line.is_branch() {
+      counts.add("{line.label}: {line.words[0]} {choices[rng.below(6)]} {choices[rng.below(6)]}\n")
     }
   }
 

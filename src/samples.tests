@@ -21,35 +21,97 @@ pub fn random_input(edit rng: random.Rng) -> List<Int> {
   List.filled_by(max_blocks, _ => rng.below(5))
 }
 
-// `main` calls f0 a few times, and f0 may call f1. Either may already have blocks in the cold area.
+// Any of these can name a block or a function, though most look like something else.
+const names: List<Text> = [
+  "b1", "b10", "B1", "fn", "cold", "jmp", "beq", "ret", "r1", "0", ".L$2", "_", "a_long.name",
+]
+
+fn shuffled_names(edit rng: random.Rng) -> List<Text> {
+  var shuffled = copy names
+  rng.shuffle(edit shuffled)
+  shuffled
+}
+
+// `main` calls one function a few times, which may call another. Either may already have blocks in
+// the cold area. Only the first can halt, since a profile doesn't show that a call never came back.
 fn random_program(edit rng: random.Rng) -> Text {
-  var hot = "fn main\nstart:\n{"  call f0\n".repeat(1 + rng.below(12))}  halt\n", cold = "cold\n"
+  functions = shuffled_names(edit rng)
+  var hot = "fn main\nstart:\n{"  call {functions[0]}\n".repeat(1 + rng.below(12))}  halt\n"
+  var cold: List<Text> = ["", ""]
   for function in 0..2 {
     size = 1 + rng.below(12)
+    labels = shuffled_names(edit rng)
     hot_count = if rng.below(3) == 0 { rng.below(size) } else { size }
     for id in 0..size {
-      edit area = if id < hot_count { hot } else { cold }
-      if id == 0 or id == hot_count { area.add("fn f{function}\n") }
-      area.add("b{id}:\n")
-      if rng.below(2) == 0 { area.add("  out r1\n") }
-      if function == 0 and rng.below(6) == 0 { area.add("  call f1\n") }
-      area.add(random_ending(edit rng, size, can_fall: id + 1 != size and id + 1 != hot_count))
+      edit area = if id < hot_count { hot } else { cold[function] }
+      if id == 0 or id == hot_count { area.add("fn {functions[function]}\n") }
+      area.add("{labels[id]}:\n")
+      for _ in 0..rng.below(3) { area.add(random_instruction(edit rng)) }
+      if rng.below(2) == 0 { area.add("  out {random_register(edit rng)}\n") }
+      if function == 0 and rng.below(6) == 0 { area.add("  call {functions[1]}\n") }
+      stop = if function == 0 and rng.below(5) == 0 { "halt" } else { "ret" }
+      can_fall = id + 1 != size and id + 1 != hot_count
+      area.add(random_ending(edit rng, labels[..size], stop, can_fall))
     }
   }
 
-  hot + cold
+  rng.shuffle(edit cold)
+  untidy(edit rng, "{hot}cold\n{cold.join("")}")
 }
 
-// A branch compares an input with a constant, so it may go one way always, often or seldom.
-fn random_ending(edit rng: random.Rng, size: Int, can_fall: Bool) -> Text {
-  mnemonic = ["beq", "bne", "blt", "bge", "bgt", "ble"][rng.below(6)]
-  branch = "  in r1\n  li r2, {rng.below(5)}\n  {mnemonic} r1, r2, b{rng.below(size)}\n"
-  jump = "  jmp b{rng.below(size)}\n"
+fn random_register(edit rng: random.Rng) -> Text { "r{rng.below(16)}" }
+
+fn random_instruction(edit rng: random.Rng) -> Text {
+  [d, a, b] = List.filled_by(3, _ => random_register(edit rng)) else panic("three registers")
+  number = [0, 1, -3, 1000, Int.min_value(), Int.max_value()][rng.below(6)]
+  mnemonic =
+    "add sub mul div rem and or xor addi li mov load store in".words().list()[rng.below(14)]
+  match mnemonic {
+    "addi" => "  addi {d}, {a}, {number}\n"
+    "li" => "  li {d}, {number}\n"
+    "mov" | "load" | "store" => "  {mnemonic} {d}, {a}\n"
+    "in" => "  in {d}\n"
+    else => "  {mnemonic} {d}, {a}, {b}\n"
+  }
+}
+
+fn random_ending(edit rng: random.Rng, labels: [Text], stop: Str, can_fall: Bool) -> Text {
+  branch = random_branch(edit rng, labels[rng.below(labels.size)])
+  jump = "  jmp {labels[rng.below(labels.size)]}\n"
   match rng.below(if can_fall { 10 } else { 4 }) {
-    0 => "  ret\n"
+    0 => "  {stop}\n"
     1 => jump
     2 | 3 => branch + jump
     4 => ""
     else => branch
   }
+}
+
+// Most branches compare an input with a constant, so they may go one way always, often or seldom.
+// The others compare whatever has been left in their registers.
+fn random_branch(edit rng: random.Rng, label: Str) -> Text {
+  left = random_register(edit rng)
+  right = random_register(edit rng)
+  branch = "  {emulator.conditions[rng.below(6)]} {left}, {right}, {label}\n"
+  if rng.below(5) == 0 { branch } else { "  in {left}\n  li {right}, {rng.below(5)}\n{branch}" }
+}
+
+// Varies the spacing and the line endings, and adds comments that look like code.
+fn untidy(edit rng: random.Rng, tidy: Str) -> Text {
+  line_end = if rng.below(4) == 0 { "\r\n" } else { "\n" }
+  var text = ""
+  for line in tidy.lines() {
+    text.add(match rng.below(12) {
+      0 => "{line}; jmp b1"
+      1 => "\t{line.replace(", ", ",")} \t"
+      2 => "{line.replace(", ", " ,\t")}  ; é: ;"
+      3 => "{line}{line_end}"
+      4 => "; cold{line_end}{line}"
+      else => line
+    })
+
+    text.add(line_end)
+  }
+
+  if rng.below(4) == 0 { text.trim_end() } else { text }
 }
