@@ -1,3 +1,7 @@
+import random
+import ./emulator
+import ./samples
+
 const sample = """
   ; Every kind of ending.
   fn main
@@ -90,4 +94,41 @@ test "a bad instruction is refused" {
   expect refusal("fn f/a: ret") == "2: expected the end of the line"
   expect refusal("fn f/a:/jmp") == "3: expected a label"
   expect refusal("fn f/a:/é") == "3: expected a word"
+}
+
+// The operands that README.md gives each instruction.
+table operands_for(mnemonic: Str) -> Str {
+  "ret" or "halt"            => ""
+  "call" or "jmp"            => "a"
+  "in" or "out"              => "r1"
+  "li"                       => "r1, -5"
+  "mov" or "load" or "store" => "r1, r2"
+  "addi"                     => "r1, r2, -5"
+  "beq" or "bne" or "blt" or "bge" or "bgt" or "ble" => "r1, r2, a"
+  else                       => "r1, r2, r3"
+}
+
+test "each instruction is accepted with its own operands, and with no others" {
+  plain = "add sub mul div rem and or xor addi li mov load store in out call jmp ret halt"
+  shapes = "/a/-5/r1/r1, a/r1, -5/r1, r2/r1, r2, a/r1, r2, -5/r1, r2, r3/r1, r2, r3, r4"
+  for mnemonic in "{plain} beq bne blt bge bgt ble".words() {
+    for operands in shapes.split('/') {
+      // A function can be called r1.
+      is_right = operands == operands_for(mnemonic) or (mnemonic == "call" and operands == "r1")
+      expect refusal("fn f/a:/{mnemonic} {operands}/b:/ret").cut(':').0
+        == if is_right { "accepted" } else { "3" }
+    }
+  }
+}
+
+test "a mistake on any line of a program is refused at that line" (seed: u32) {
+  text = samples.sample(seed).text
+  var rng = random.new(seed)
+  for line in emulator.lines_of(text) {
+    var mistakes: List<Text> = ["nop", "out r16", "li r1, 1x", "x :", "x: ret"]
+    if line.is_branch() { mistakes.push("beq r1, r2, nowhere") }
+    if line.words.first() == "jmp" { mistakes.push("jmp nowhere") }
+    damaged = samples.with_line(text, line.index, mistakes[rng.below(mistakes.size)])
+    expect parse(damaged) fails error and error.line == line.index + 1
+  }
 }

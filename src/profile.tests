@@ -1,4 +1,5 @@
 import ./parser
+import ./samples
 
 const code = """
   fn f
@@ -54,4 +55,32 @@ test "each function's counts have to fit in 63 bits together" {
   expect refusal("fn f {most - 2}/a: blt 1 1/fn g {most}") == "accepted"
   expect refusal("fn f {most - 2}/a: blt 1 1/b: beq 0 1")
     == "3: this function's counts add up to more than 2^63 - 1"
+}
+
+test "a branch can be listed by its own condition or the opposite, and by no other" {
+  opposites = ["beq bne", "bne beq", "blt bge", "bge blt", "bgt ble", "ble bgt"]
+  written = each(Condition.all).name
+  listed = each(Condition.all).name
+  program = parser.parse("fn f\na:\n{written} r1, r2, a\njmp a")
+  counts = "fn f 1\na: {listed} 7 2"
+  if listed == written {
+    expect parse(counts, program)[0].branches == [Outcomes { held: 7, failed: 2 }]
+  } else if opposites.has("{written} {listed}") {
+    expect parse(counts, program)[0].branches == [Outcomes { held: 2, failed: 7 }]
+  } else {
+    expect parse(counts, program) fails ParseError { line: 2, .. }
+  }
+}
+
+test "a mistake on any line of a profile is refused at that line" (seed: u32) {
+  given = samples.sample(seed)
+  program = parser.parse(given.text)
+  counts = given.run.profile()
+  for index, line in counts.lines() {
+    shorter = line.cut_last(' ').0
+    for mistake in ["{line} 1", "{shorter}", "{shorter} -1", "fn nobody 1", "nowhere: beq 1 1"] {
+      damaged = samples.with_line(counts, index, mistake)
+      expect parse(damaged, program) fails error and error.line == index + 1
+    }
+  }
 }

@@ -21,6 +21,13 @@ pub fn random_input(edit rng: random.Rng) -> List<Int> {
   List.filled_by(max_blocks, _ => rng.below(5))
 }
 
+// Returns the text with one line replaced. The first line's index is 0.
+pub fn with_line(text: Str, index: Size, line: Str) -> Text {
+  var lines = text.split('\n').list()
+  lines[index] = line
+  lines.join("\n")
+}
+
 // Any of these can name a block or a function, though most look like something else.
 const names: List<Text> = [
   "b1", "b10", "B1", "fn", "cold", "jmp", "beq", "ret", "r1", "0", ".L$2", "_", "a_long.name",
