@@ -25,7 +25,8 @@
 - The entry's chain is first. The others follow in the order of the busiest edge that touches each.
 - Functions keep their order in each area, and cold blocks keep theirs. A function that never ran
   moves to the cold area whole, and a block in the cold area that did run comes back.
-- A block ran if a count leads to it or from it. A function's entry ran if any of its blocks did.
+- A block ran if a count leads to it or from it. A function's entry ran if any of its blocks did,
+  even if the profile missed the calls. If a block with no branch ran, so did the one it leads to.
 - Counts needn't add up, since a profile may be sampled. But one function's counts together can't
   be more than 2^63 - 1.
 - A block with no branch is taken to have been left as often as it was reached, even if it calls a

@@ -108,6 +108,11 @@ test "with an empty profile, everything moves out" {
   expect rewritten("fn f\na:\n  jmp b\nb:\n  ret\n", "").text == "cold\n\nfn f\na:\nb:\n  ret\n\n"
 }
 
+test "if the calls were missed, the blocks that the entry has to lead to still stay hot" {
+  code = "fn f\na:\n  out r1\nb:\n  out r2\nc:\n  blt r1, r2, c\nd:\n  ret\n\n"
+  expect rewritten(code, "fn f 0\nc: blt 90 1").text == code
+}
+
 test "no function takes more jumps in a real run than it did" (seed: u32) {
   given = sample(seed)
   after = emulator.run(rewritten(given.text, given.run.profile()).text, given.input, max_blocks)
@@ -127,18 +132,8 @@ test "chains are used only if they take fewer jumps, but a block that never ran 
 // A sampled or stale profile needn't add up, and its counts can be huge.
 test "any counts at all give a program that does the same, with no more jumps" (seed: u32) {
   given = sample(seed)
-  var rng = random.new(seed), counts = ""
-  choices = [0, 0, 1, 2, 1000, Int.max_value() / 25]
-  for line in emulator.lines_of(given.text).sorted_by(line => line.function[..]) {
-    if not counts.contains("fn {line.function} ") {
-      counts.add("fn {line.function} {choices[rng.below(6)]}\n")
-    }
-
-    if line.is_branch() {
-      counts.add("{line.label}: {line.words[0]} {choices[rng.below(6)]} {choices[rng.below(6)]}\n")
-    }
-  }
-
+  var rng = random.new(seed)
+  counts = samples.random_counts(edit rng, given.text)
   first = rewritten(given.text, counts)
   expect emulator.run(first.text, given.input, max_blocks).visited == given.run.visited
   for (function, before, _) in rewritten(first.text, counts).costs {

@@ -21,6 +21,24 @@ pub fn random_input(edit rng: random.Rng) -> List<Int> {
   List.filled_by(max_blocks, _ => rng.below(5))
 }
 
+// Returns a profile that fits the program, but whose counts needn't add up, as a sampled or stale
+// one's needn't. In some, most counts are 0 or left out.
+pub fn random_counts(edit rng: random.Rng, program: Str) -> Text {
+  choices = List.filled([2, 30][rng.below(2)], 0) + [1, 2, 1000, Int.max_value() / 25]
+  var counts = "", function = ""
+  for line in emulator.lines_of(program).sorted_by(line => line.function[..]) {
+    [first, second] = List.filled_by(2, _ => choices[rng.below(choices.size)]) else panic("two")
+    if line.function != function {
+      function = line.function
+      counts.add("fn {function} {first}\n")
+    } else if line.is_branch() and rng.below(8) != 0 {
+      counts.add("{line.label}: {line.words[0]} {first} {second}\n")
+    }
+  }
+
+  counts
+}
+
 // Returns the text with one line replaced. The first line's index is 0.
 pub fn with_line(text: Str, index: Size, line: Str) -> Text {
   var lines = text.split('\n').list()

@@ -35,8 +35,17 @@ pub fn of(function: Function, profile: Profile) -> List<Traffic> {
   })
 
   // A sampled profile can miss the calls, but nothing runs unless the entry did.
-  if traffic.any(block => block.has_run) { traffic[0].has_run = true }
+  if traffic.any(block => block.has_run) { mark_from_entry(edit traffic) }
   traffic
+}
+
+// Marks the entry as having run, and each block that it can only go on to.
+fn mark_from_entry(edit traffic: [Traffic]) {
+  var id: BlockId = 0
+  while not traffic[id].has_run {
+    traffic[id].has_run = true
+    if traffic[id].exit is :go(target) { id = target }
+  }
 }
 
 // Returns how often control reached each block.

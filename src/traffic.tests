@@ -1,3 +1,4 @@
+import random
 import ./parser
 import ./profile as profiles
 import ./samples
@@ -37,6 +38,46 @@ test "the counts are those of a real run" (seed: u32) {
       visits = sample.run.visited.count(place => place.0 == function.name and place.1 == label)
       expect block.has_run == (visits > 0)
       expect block.exits == if block.exit is :stop { 0 } else { visits }
+    }
+  }
+}
+
+// The same job, done plainly: each count is followed by itself, along the blocks that have no
+// branch, until it comes to one that it has been through.
+fn plain_traffic(function: Function, profile: Profile) -> List<(Bool, Int)> {
+  var arrivals: List<(Int, Int)> = [(0, profile.calls)]
+  var traffic = List.filled(function.blocks.size, (false, 0))
+  for id, listed in profile.branches {
+    outcomes = listed else continue
+    :fork(_, if_held, if_not) = function.exit(id) else panic("only a branch can be listed")
+    arrivals.extend([(if_held, outcomes.held), (if_not, outcomes.failed)])
+    traffic[id] = (outcomes.held > 0 or outcomes.failed > 0, outcomes.held + outcomes.failed)
+  }
+
+  was_called = arrivals.any(arrival => arrival.1 > 0)
+  for position, (first, count) in arrivals {
+    var id = first, passed = Set<Int>()
+    while not passed.has(id) {
+      _ = passed.add(id)
+      if count > 0 or (position == 0 and was_called) { traffic[id].0 = true }
+      :go(target) = function.exit(id) else break
+      traffic[id].1 += count
+      id = target
+    }
+  }
+
+  traffic
+}
+
+test "any counts at all give the traffic that a plain version does" (seed: u32) {
+  text = samples.sample(seed).text
+  program = parser.parse(text)
+  var rng = random.new(seed)
+  for _ in 0..8 {
+    counted = profiles.parse(samples.random_counts(edit rng, text), program)
+    for position, function in program.functions {
+      expect of(function, counted[position]).map(block => (block.has_run, Int(block.exits)))
+        == plain_traffic(function, counted[position])
     }
   }
 }
