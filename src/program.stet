@@ -16,6 +16,13 @@ pub fn Function.next(self, id: BlockId) -> BlockId? {
   if id + 1 < @blocks.size and id + 1 != @hot_count { id + 1 } else { none }
 }
 
+// Where a block leads as it's written, or none if it could run off.
+pub spec fn Function.leads(self, id: BlockId) -> Exit? {
+  if id < @blocks.size { @blocks[id].ending.exit(@next(id)) } else { none }
+}
+
 pub fn Function.exit(self, id: BlockId) -> Exit {
+  claim @leads(id) == result
+
   @blocks[id].ending.exit(@next(id)) else panic("the parser refuses a block that can run off")
 }

@@ -1,7 +1,8 @@
 // Works out how often each block ran. A profile only counts calls and branches, so the counts of
 // the blocks that jump or run on have to follow from those.
+import ./flow
 import ./machine { BlockId, Exit }
-import ./profile { Count, Profile }
+import ./profile { Count, Outcomes, Profile }
 import ./program { Function }
 
 // `exits` is how often control went from this block to another, or to itself. `held` is how many of
@@ -12,88 +13,219 @@ pub data Traffic { exit: Exit, has_run: Bool, exits: Count, held: Count } where 
 // Each item has the exit of the block at its position, and no block has run unless the entry has.
 pub spec fn describes(traffic: [Traffic], function: Function) -> Bool {
   traffic.size == function.blocks.size and every id, block in traffic {
-    function.blocks[id].ending.exit(function.next(id)) == block.exit
-      and (traffic[0].has_run or not block.has_run)
+    function.leads(id) == block.exit and (traffic[0].has_run or not block.has_run)
   }
+}
+
+// The marks include every block that has to have run, going by the profile.
+pub spec fn explains(marks: [Bool], function: Function, profile: Profile) -> Bool {
+  marks.size == function.blocks.size
+    and marks.size == profile.branches.size
+    and (marks[0] or (profile.calls == 0 and not marks.has(true)))
+    and every id in 0..marks.size {
+      explains_exit(marks, id, function.leads(id), profile.branches[id])
+    }
+}
+
+spec fn explains_exit(marks: [Bool], id: Int, exit: Exit?, listed: Outcomes?) -> Bool {
+  is_marked = marks.get(id) == true
+  match (exit, listed) {
+    (some(:go(target)), _) => not is_marked or marks.get(target) == true
+    (some(:fork(_, if_held, if_not)), some(outcomes)) => (outcomes.held == 0
+        or (is_marked and marks.get(if_held) == true))
+      and (outcomes.failed == 0 or (is_marked and marks.get(if_not) == true))
+    else => true
+  }
+}
+
+// The marks are on just the blocks that have to have run. For any profile, only one list fits.
+pub spec fn is_what_ran(marks: [Bool], function: Function, profile: Profile) -> Bool {
+  explains(marks, function, profile) and every others: List<Bool> {
+    if explains(others, function, profile) {
+      every id, is_marked in marks { others[id] or not is_marked }
+    }
+  }
+}
+
+// Nothing is counted on the way out of a block that never ran, or on the way into one.
+pub spec fn stays_in_what_ran(traffic: [Traffic]) -> Bool {
+  every block in traffic {
+    (block.has_run or block.exits == 0) and match block.exit {
+      :stop => true
+      :go(target) => not block.has_run or has_run(traffic, target)
+      :fork(_, if_held, if_not) => (block.held == 0 or has_run(traffic, if_held))
+        and (block.held == block.exits or has_run(traffic, if_not))
+    }
+  }
+}
+
+spec fn has_run(traffic: [Traffic], id: BlockId) -> Bool {
+  id < traffic.size and traffic[id].has_run
 }
 
 // Returns the traffic of each of the function's blocks.
 pub fn of(function: Function, profile: Profile) -> List<Traffic> {
   require profile.branches.size == function.blocks.size
   claim describes(result, function)
+  claim stays_in_what_ran(result)
+  claim is_what_ran(result.map(block => block.has_run), function, profile)
+
+  var traffic = as_counted(function, profile)
+
+  // A sampled profile can miss the calls, but nothing runs unless the entry did.
+  if traffic.any(block => block.has_run) { mark_from_entry(edit traffic) }
+  prove every marks: List<Bool> {
+    if explains(marks, function, profile) { follows_jumps(marks, traffic) }
+  }
+
+  prove every id in 0..traffic.size {
+    explains_exit(traffic.map(each => each.has_run), id, function.leads(id), profile.branches[id])
+  }
+
+  traffic
+}
+
+// Returns the traffic in which a block has run only if a count leads to it or from it.
+fn as_counted(function: Function, profile: Profile) -> List<Traffic> {
+  proved require profile.branches.size == function.blocks.size
+  claim result.size == function.blocks.size and (profile.calls == 0 or result[0].has_run)
+  claim stays_in_what_ran(result)
+  claim every id, block in result {
+    function.leads(id) == block.exit
+      and if block.exit is :fork(_, _, _) {
+        outcomes = profile.branches[id] else Outcomes { held: 0, failed: 0 }
+        block.held == outcomes.held and block.exits == outcomes.held + outcomes.failed
+      }
+  }
+
+  claim every marks: List<Bool> {
+    if explains(marks, function, profile) {
+      every id, block in result { marks[id] or not block.has_run }
+    }
+  }
 
   arrivals = count_arrivals(function, profile)
-  var traffic = List.filled_by(function.blocks.size, id => {
+  List.filled_by(function.blocks.size, id => {
     exit = function.exit(id)
     (exits, held) = match (exit, profile.branches[id]) {
       (:go(_), _) => (arrivals[id], 0)
-      (_, some(outcomes)) => (outcomes.held + outcomes.failed, outcomes.held)
+      (:fork(_, _, _), some(outcomes)) => (outcomes.held + outcomes.failed, outcomes.held)
       else => (0, 0)
     }
 
     Traffic { exit, has_run: arrivals[id] > 0 or exits > 0, exits, held }
   })
-
-  // A sampled profile can miss the calls, but nothing runs unless the entry did.
-  if traffic.any(block => block.has_run) { mark_from_entry(edit traffic) }
-  traffic
 }
 
 // Marks the entry as having run, and each block that it can only go on to.
 fn mark_from_entry(edit traffic: [Traffic]) {
-  var id: BlockId = 0
-  while not traffic[id].has_run {
-    traffic[id].has_run = true
-    if traffic[id].exit is :go(target) { id = target }
+  claim traffic.size > 0 and traffic[0].has_run
+  claim every id, block in old traffic {
+    traffic[id] == block
+      or (traffic[id] == Traffic { ..block, has_run: true }
+        and if block.exit is :go(target) { has_run(traffic, target) })
+  }
+
+  claim every marks: List<Bool> {
+    if follows_jumps(marks, old traffic) and marks[0] {
+      every id, block in traffic { marks[id] or block == (old traffic)[id] }
+    }
+  }
+
+  var at: BlockId = 0
+  while not traffic[at].has_run {
+    invariant at == 0 or has_run(traffic, 0)
+    invariant every id, block in old traffic {
+      traffic[id] == block
+        or (traffic[id] == Traffic { ..block, has_run: true }
+          and if block.exit is :go(target) { target == at or has_run(traffic, target) })
+    }
+
+    invariant every marks: List<Bool> {
+      if follows_jumps(marks, old traffic) and marks[0] {
+        marks.get(at) == true
+          and every id, block in traffic { marks[id] or block == (old traffic)[id] }
+      }
+    }
+
+    traffic[at].has_run = true
+    if traffic[at].exit is :go(target) { at = target }
+  }
+}
+
+spec fn follows_jumps(marks: [Bool], traffic: [Traffic]) -> Bool {
+  marks.size > 0 and marks.size == traffic.size and every id, block in traffic {
+    if marks[id] and block.exit is :go(target) { marks.get(target) == true }
   }
 }
 
 // Returns how often control reached each block.
 fn count_arrivals(function: Function, profile: Profile) -> List<Count> {
-  size = function.blocks.size
-  var arrivals = List<Count>.filled(size, 0)
-  arrivals[0] = profile.calls
+  proved require profile.branches.size == function.blocks.size
+  claim result.size == function.blocks.size and result[0] >= profile.calls
+  claim every id in 0..result.size {
+    has_branch_counts(result, function.leads(id), profile.branches[id])
+  }
 
-  // `onward` is where a block that has no branch leads, until its count has been passed on there.
-  // `awaited` is how many such counts a block has still to get.
-  var onward = List<BlockId?>.filled(size, none), awaited = List.filled(size, 0)
-  for id in 0..size {
-    match function.exit(id) {
-      :stop => {}
-      :go(target) => {
-        onward[id] = target
-        awaited[target] += 1
+  claim every id in 0..result.size {
+    if function.leads(id) is some(:go(target)) {
+      target < result.size and result[id] <= result[target]
+    }
+  }
+
+  claim every marks: List<Bool> {
+    if explains(marks, function, profile) {
+      every id, count in result { count == 0 or marks[id] }
+    }
+  }
+
+  size = function.blocks.size
+  var arrivals = List<Count>.filled(size, 0), onward = List<BlockId?>.filled(size, none)
+  arrivals[0] = profile.calls
+  for at in 0..size {
+    invariant arrivals.size == size and onward.size == size and arrivals[0] >= profile.calls
+    invariant every id in 0..at {
+      has_branch_counts(arrivals, function.leads(id), profile.branches[id])
+    }
+
+    invariant every id, next in onward {
+      if id < at and function.leads(id) is some(:go(target)) {
+        next == target
+      } else {
+        next is none
       }
-      :fork(_, if_held, if_not) => if profile.branches[id] is some(outcomes) {
+    }
+
+    invariant every marks: List<Bool> {
+      if explains(marks, function, profile) {
+        every id, count in arrivals { count == 0 or marks[id] }
+      }
+    }
+
+    match function.exit(at) {
+      :stop => {}
+      :go(target) => onward[at] = target
+      :fork(_, if_held, if_not) => if profile.branches[at] is some(outcomes) {
         arrivals[if_held] += outcomes.held
         arrivals[if_not] += outcomes.failed
       }
     }
   }
 
-  for start in 0..size {
-    var id: BlockId = start
-    while awaited[id] == 0 and onward[id].take() is some(target) {
-      arrivals[target] += arrivals[id]
-      awaited[target] -= 1
-      id = target
-    }
+  prove every marks: List<Bool> {
+    if explains(marks, function, profile) { flow.spans(marks, arrivals, onward) }
   }
 
-  // What's left is loops that have no branch, whose laps no profile counts. Each arrival at such a
-  // loop is taken to go round it once.
-  var members = List<BlockId>()
-  for start in 0..size {
-    var id: BlockId = start
-    members.clear()
-    while onward[id].take() is some(target) {
-      members.push(id)
-      id = target
-    }
-
-    laps = members.sum(member => arrivals[member])
-    for member in members { arrivals[member] = laps }
-  }
-
+  flow.pass_on(edit arrivals, onward)
   arrivals
+}
+
+// Each block that this branch leads to was reached at least as often as the branch went there.
+spec fn has_branch_counts(arrivals: [Count], exit: Exit?, listed: Outcomes?) -> Bool {
+  if exit is some(:fork(_, if_held, if_not)) and listed is some(outcomes) {
+    if_held < arrivals.size
+      and outcomes.held <= arrivals[if_held]
+      and if_not < arrivals.size
+      and outcomes.failed <= arrivals[if_not]
+  }
 }
