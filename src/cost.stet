@@ -21,10 +21,30 @@ pub fn of(function: Function, traffic: [Traffic], layout: Layout) -> Cost {
 
 // Returns how many jumps, and branches whose conditions hold, the profiled runs would take.
 pub fn taken_jumps(traffic: [Traffic], layout: Layout) -> i128 {
+  claim result == jumps_in(traffic, layout.hot) + jumps_in(traffic, layout.cold)
+
   taken_in(traffic, layout.hot) + taken_in(traffic, layout.cold)
 }
 
+pub spec fn jumps_in(traffic: [Traffic], area: [Placed]) -> Int {
+  area.sum(placed => jumps_from(traffic, placed.block, placed.ending))
+}
+
+pub spec fn jumps_as_written(function: Function, traffic: [Traffic]) -> Int {
+  range_list(0, function.blocks.size).sum(id => written_from(function, traffic, id))
+}
+
+pub spec fn written_from(function: Function, traffic: [Traffic], id: Int) -> Int {
+  if function.blocks.get(id) is some(block) { jumps_from(traffic, id, block.ending) } else { 0 }
+}
+
+pub spec fn jumps_from(traffic: [Traffic], id: Int, ending: Ending) -> Int {
+  if traffic.get(id) is some(block) { taken_by(block, ending) } else { 0 }
+}
+
 fn taken_in(traffic: [Traffic], area: [Placed]) -> i128 {
+  claim result == jumps_in(traffic, area)
+
   area.sum(placed => i128(taken_by(traffic[placed.block], placed.ending)))
 }
 
@@ -43,4 +63,18 @@ table instructions_in(ending: Ending) -> Int {
   :stop or :fall            => 0
   :jump(_) or :branch(_, _) => 1
   :branch_and_jump(_, _, _) => 2
+}
+
+pub proof fn written_layout_costs(function: Function, traffic: [Traffic], written: Layout) {
+  require written.is_as_written(function)
+  claim jumps_in(traffic, written.hot) + jumps_in(traffic, written.cold)
+    == jumps_as_written(function, traffic)
+
+  all = written.hot + written.cold
+  placed_costs = all.map(placed => jumps_from(traffic, placed.block, placed.ending))
+  written_costs = range_list(0, function.blocks.size).map(id => written_from(function, traffic, id))
+  prove placed_costs == written_costs
+  prove placed_costs.sum() == jumps_in(traffic, all)
+  prove written_costs.sum() == jumps_as_written(function, traffic)
+  sum_join(written.hot, written.cold, placed => jumps_from(traffic, placed.block, placed.ending))
 }

@@ -35,7 +35,23 @@ pub spec fn Layout.starts_at_entry(self) -> Bool {
   if @hot.size > 0 { @hot[0].block == 0 } else { @cold.size > 0 and @cold[0].block == 0 }
 }
 
+// The blocks that are marked as having run are in the hot area, and the others are in the cold one.
+pub spec fn Layout.is_split_by(self, ran: [Bool]) -> Bool {
+  @hot.all(placed => ran.get(placed.block) == true)
+    and @cold.all(placed => ran.get(placed.block) == false)
+}
+
+// Each block is in the area and the place that it was read in, and has the ending that it had.
+pub spec fn Layout.is_as_written(self, function: Function) -> Bool {
+  @hot.size == function.hot_count
+    and (@hot + @cold).size == function.blocks.size
+    and every id, placed in @hot + @cold {
+      placed.block == id and placed.ending == function.blocks[id].ending
+    }
+}
+
 pub fn as_written(function: Function) -> Layout {
+  claim result.is_as_written(function)
   claim result.keeps_successors(function)
   claim result.has_each_block_once(function)
   claim result.starts_at_entry()

@@ -2,64 +2,61 @@
 import ./chains
 import ./cost
 import ./layout { Layout, Placed }
-import ./machine { BlockId }
+import ./machine { BlockId, Ending }
 import ./program { Function }
-import ./traffic { Traffic, describes }
+import ./traffic { Traffic, describes, stays_in_what_ran }
 
 pub fn best_layout(function: Function, traffic: [Traffic]) -> Layout {
-  proved require describes(traffic, function)
+  proved require describes(traffic, function) and stays_in_what_ran(traffic)
   claim result.keeps_successors(function)
   claim result.has_each_block_once(function)
   claim result.starts_at_entry()
-  claim cost.taken_jumps(traffic, result) <= cost.taken_jumps(traffic, layout.as_written(function))
+  claim result.is_split_by(traffic.map(block => block.has_run))
+  claim cost.jumps_in(traffic, result.hot) + cost.jumps_in(traffic, result.cold)
+    <= cost.jumps_as_written(function, traffic)
 
-  // Either the function is left as it was, or its cold area has just the blocks that never ran.
-  claim result == layout.as_written(function) or is_split(result, traffic)
+  ran = blocks_where(traffic, has_run: true)
+  cold = blocks_where(traffic, has_run: false)
+  in_order = arrange(function, traffic, ran, cold)
+  proof moving_out_costs_nothing(function, traffic, ran, cold, in_order)
 
   // Chains are built greedily, and can do worse than the order that the function already has.
-  ranks = chains.ranks(traffic)
-  chained = arrange(function, traffic, id => ranks[id])
-  in_order = arrange(function, traffic, id => id)
-  chained_jumps = cost.taken_jumps(traffic, chained)
-  in_order_jumps = cost.taken_jumps(traffic, in_order)
-
-  // Moving only the blocks that never ran shouldn't cost a jump, but the rule doesn't rest on that.
-  written = layout.as_written(function)
-  if min(chained_jumps, in_order_jumps) > cost.taken_jumps(traffic, written) { return written }
-  if chained_jumps < in_order_jumps { chained } else { in_order }
+  chained = arrange(function, traffic, in_chains(traffic, ran), cold)
+  if cost.taken_jumps(traffic, chained) < cost.taken_jumps(traffic, in_order) {
+    chained
+  } else {
+    in_order
+  }
 }
 
-spec fn is_split(layout: Layout, traffic: [Traffic]) -> Bool {
-  layout.hot.all(placed => placed.block < traffic.size and traffic[placed.block].has_run)
-    and layout.cold.all(placed => placed.block < traffic.size and not traffic[placed.block].has_run)
-}
-
-// Puts the blocks that ran in the hot area, the entry first and the others in order of rank. The
-// rest go to the cold area in their written order. No choice of ranks can break the function.
-fn arrange(function: Function, traffic: [Traffic], rank: fn(BlockId) -> Int) -> Layout {
+// Places the blocks in these orders. No choice of orders can break the function.
+fn arrange(function: Function, traffic: [Traffic], hot: [BlockId], cold: [BlockId]) -> Layout {
   proved require describes(traffic, function)
+  proved require is_area(hot, traffic, true) and is_area(cold, traffic, false)
   claim result.keeps_successors(function)
   claim result.has_each_block_once(function)
   claim result.starts_at_entry()
-  claim is_split(result, traffic)
+  claim result.is_split_by(traffic.map(block => block.has_run))
+  claim is_placed(result.hot, traffic, hot) and is_placed(result.cold, traffic, cold)
 
-  hot = hot_order(traffic, rank)
-  cold = blocks_where(traffic, has_run: false)
   Layout { hot: place(function, traffic, hot), cold: place(function, traffic, cold) }
 }
 
-fn hot_order(traffic: [Traffic], rank: fn(BlockId) -> Int) -> List<BlockId> {
-  claim lists_once(result, traffic, true)
-  claim if traffic.size > 0 and traffic[0].has_run { result.first() == 0 }
+// Leaves the entry first, and puts the other blocks in order of rank. No choice of ranks can lose
+// one.
+fn in_chains(traffic: [Traffic], take ran: List<BlockId>) -> List<BlockId> {
+  proved require is_area(ran, traffic, true)
+  claim is_area(result, traffic, true)
 
-  var order = blocks_where(traffic, has_run: true)
-  if order.size > 1 { order[1..].sort_by_int(rank) }
+  ranks = chains.ranks(traffic)
+  var order = ran
+  if order.size > 1 { order[1..].sort_by_int(id => ranks[id]) }
   order
 }
 
 fn blocks_where(traffic: [Traffic], has_run: Bool) -> List<BlockId> {
-  claim lists_once(result, traffic, has_run)
-  claim if traffic.size > 0 and traffic[0].has_run == has_run { result.first() == 0 }
+  claim is_area(result, traffic, has_run)
+  claim is_in_order(result, traffic, has_run)
 
   var ids = List<BlockId>()
   for id, block in traffic {
@@ -69,11 +66,22 @@ fn blocks_where(traffic: [Traffic], has_run: Bool) -> List<BlockId> {
   ids
 }
 
-// The list has each block that has run, or each that hasn't, exactly once, and nothing else.
-spec fn lists_once(ids: [BlockId], traffic: [Traffic], has_run: Bool) -> Bool {
+// The list has each block that has run, or each that hasn't, exactly once, and nothing else. If the
+// entry is one of them, it's first.
+spec fn is_area(ids: [BlockId], traffic: [Traffic], has_run: Bool) -> Bool {
   ids.all(id => id < traffic.size and traffic[id].has_run == has_run)
+    and (if traffic.size > 0 and traffic[0].has_run == has_run { ids.first() == 0 })
     and every id, block in traffic {
       ids.count(each => each == id) == Int(block.has_run == has_run)
+    }
+}
+
+// The blocks keep their order, so any two that were neighbors still are.
+spec fn is_in_order(ids: [BlockId], traffic: [Traffic], has_run: Bool) -> Bool {
+  ids.map(id => Int(id))
+      == range_list(0, traffic.size).filter(id => traffic.get(id)?.has_run == has_run)
+    and every at, id in ids {
+      if traffic.get(id + 1)?.has_run == has_run { ids.get(at + 1) == id + 1 }
     }
 }
 
@@ -82,10 +90,56 @@ fn place(function: Function, traffic: [Traffic], order: [BlockId]) -> List<Place
   proved require describes(traffic, function)
   claim result.map(placed => placed.block) == order
   claim layout.leads_as_written(result, function)
+  claim is_placed(result, traffic, order)
 
   List.filled_by(order.size, at => {
-    block = traffic[order[at]]
-    usually_holds = block.held >= block.exits - block.held
-    Placed { block: order[at], ending: block.exit.ending(order.get(at + 1), usually_holds) }
+    Placed { block: order[at], ending: best_ending(traffic[order[at]], order.get(at + 1)) }
   })
+}
+
+fn best_ending(block: Traffic, next: BlockId?) -> Ending {
+  block.exit.ending(next, usually_holds: block.held >= block.exits - block.held)
+}
+
+spec fn is_placed(area: [Placed], traffic: [Traffic], order: [BlockId]) -> Bool {
+  area.size == order.size and every at, placed in area {
+    placed.block == order[at]
+      and placed.block < traffic.size
+      and placed.ending == best_ending(traffic[placed.block], order.get(at + 1))
+  }
+}
+
+// A block that loses its neighbor to the cold area never ran on into it, so takes no more jumps.
+proof fn moving_out_costs_nothing(
+  function: Function,
+  traffic: [Traffic],
+  hot: [BlockId],
+  cold: [BlockId],
+  moved: Layout,
+) {
+  require describes(traffic, function), stays_in_what_ran(traffic)
+  require is_area(hot, traffic, true), is_area(cold, traffic, false)
+  require is_in_order(hot, traffic, true), is_in_order(cold, traffic, false)
+  require is_placed(moved.hot, traffic, hot), is_placed(moved.cold, traffic, cold)
+  claim cost.jumps_in(traffic, moved.hot) + cost.jumps_in(traffic, moved.cold)
+    <= cost.jumps_as_written(function, traffic)
+
+  prove every placed in moved.hot {
+    cost.jumps_from(traffic, placed.block, placed.ending)
+      <= cost.written_from(function, traffic, placed.block)
+  }
+
+  prove every placed in moved.cold { cost.jumps_from(traffic, placed.block, placed.ending) == 0 }
+  prove cost.jumps_in(traffic, moved.cold) == 0
+  prove cost.jumps_in(traffic, moved.hot)
+    <= moved.hot.sum(placed => cost.written_from(function, traffic, placed.block))
+  prove moved.hot.map(placed => Int(placed.block)) == hot.map(id => Int(id))
+  prove moved.hot.sum(placed => cost.written_from(function, traffic, placed.block))
+    == hot.map(id => Int(id)).sum(id => cost.written_from(function, traffic, id))
+
+  filter_sum(
+    range_list(0, traffic.size),
+    id => traffic.get(id)?.has_run == true,
+    id => cost.written_from(function, traffic, id),
+  )
 }

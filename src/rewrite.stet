@@ -20,15 +20,24 @@ pub fn of(program: Program, profiles: [Profile]) -> Rewrite {
       and chosen.starts_at_entry()
   }
 
+  claim every position, chosen in result.layouts {
+    any ran: List<Bool> {
+      traffic.is_what_ran(ran, program.functions[position], profiles[position])
+        and chosen.is_split_by(ran)
+    }
+  }
+
   claim every row in result.rows { row.after.taken_jumps <= row.before.taken_jumps }
 
   var layouts = List<Layout>(), rows = List<report.Row>()
   for position, function in program.functions {
     counts = traffic.of(function, profiles[position])
     chosen = optimizer.best_layout(function, counts)
+    written = layout.as_written(function)
+    proof cost.written_layout_costs(function, counts, written)
     rows.push(report.Row {
       name: function.name,
-      before: cost.of(function, counts, layout.as_written(function)),
+      before: cost.of(function, counts, written),
       after: cost.of(function, counts, chosen),
     })
 
