@@ -1,13 +1,37 @@
 // Passes counts along the blocks that have no branch. Throughout, `onward` is where each such block
 // leads, until its count has been passed on there.
+part proofs/flow
+
 import ./machine { BlockId }
 import ./profile { Count }
+import ./runs { Visit, visits_to }
 
 // The marked blocks include each one that has a count, and each one that a marked block leads to.
 pub spec fn spans(marks: [Bool], arrivals: [Count], onward: [BlockId?]) -> Bool {
   is_closed(marks, onward)
     and marks.size == arrivals.size
     and every id, count in arrivals { count == 0 or marks[id] }
+}
+
+// The visits go where `onward` says, and each one has been counted or has still to be passed on.
+pub spec fn balances(visits: [Visit], arrivals: [Count], onward: [BlockId?]) -> Bool {
+  follows(visits, onward)
+    and every id, count in arrivals { count + pending(visits, onward, id) == visits_to(visits, id) }
+}
+
+pub spec fn follows(visits: [Visit], onward: [BlockId?]) -> Bool {
+  every at, visit in visits {
+    visit.block < onward.size
+      and if onward[visit.block] is some(target) {
+        at + 1 < visits.size and visits[at + 1].block == target
+      }
+  }
+}
+
+pub spec fn pending(visits: [Visit], onward: [BlockId?], id: Int) -> Int {
+  visits.count(
+    visit => visit.block < onward.size and onward[visit.block] is some(target) and target == id
+  )
 }
 
 // Adds each block's count to that of the block that it leads to.
@@ -23,8 +47,26 @@ pub fn pass_on(edit arrivals: [Count], take onward: List<BlockId?>) {
     if spans(marks, old arrivals, onward) { spans(marks, arrivals, onward) }
   }
 
+  // The counts of real calls come out exact.
+  claim every visits: List<Visit> {
+    if balances(visits, old arrivals, onward) {
+      every id, count in arrivals { count == visits_to(visits, id) }
+    }
+  }
+
   var left = onward
   pass_along_paths(edit arrivals, edit left)
+  spec passed = arrivals
+  spec loops = left
+  spec outside = loops.map(next => next is none)
+  prove every visits: List<Visit> {
+    if balances(visits, passed, loops) {
+      spans(outside, passed, loops) and every id, count in passed { count == visits_to(visits, id) }
+    }
+  } by {
+    loops_are_never_entered(visits, passed, loops)
+  }
+
   pass_round_loops(edit arrivals, edit left)
 }
 
@@ -65,6 +107,10 @@ fn pass_along_paths(edit arrivals: [Count], edit onward: [BlockId?]) {
     if spans(marks, old arrivals, old onward) { spans(marks, arrivals, old onward) }
   }
 
+  claim every visits: List<Visit> {
+    if balances(visits, old arrivals, old onward) { balances(visits, arrivals, onward) }
+  }
+
   var awaited = count_sources(onward)
   for start in 0..onward.size {
     invariant every id in 0..onward.size { awaited[id] == sources(onward, id) }
@@ -74,6 +120,10 @@ fn pass_along_paths(edit arrivals: [Count], edit onward: [BlockId?]) {
     invariant every id in 0..arrivals.size { arrivals[id] >= (old arrivals)[id] }
     invariant every marks: List<Bool> {
       if spans(marks, old arrivals, old onward) { spans(marks, arrivals, old onward) }
+    }
+
+    invariant every visits: List<Visit> {
+      if balances(visits, old arrivals, old onward) { balances(visits, arrivals, onward) }
     }
 
     var at: BlockId = start
@@ -87,10 +137,22 @@ fn pass_along_paths(edit arrivals: [Count], edit onward: [BlockId?]) {
         if spans(marks, old arrivals, old onward) { spans(marks, arrivals, old onward) }
       }
 
+      invariant every visits: List<Visit> {
+        if balances(visits, old arrivals, old onward) { balances(visits, arrivals, onward) }
+      }
+
       prove awaited[target] > 0
+      spec was_arrivals = arrivals
+      spec was_onward = onward
       onward[at] = none
       arrivals[target] += arrivals[at]
       awaited[target] -= 1
+      prove every visits: List<Visit> {
+        if balances(visits, was_arrivals, was_onward) { balances(visits, arrivals, onward) }
+      } by {
+        passing_keeps_balance(visits, was_arrivals, was_onward, arrivals, at, target)
+      }
+
       at = target
     }
   }
@@ -218,26 +280,4 @@ spec fn is_closed(marks: [Bool], onward: [BlockId?]) -> Bool {
   marks.size == onward.size and every id, next in onward {
     if marks[id] and next is some(target) { marks.get(target) == true }
   }
-}
-
-// Each block leads to at most one, so if each that's left has a source, none has a second.
-proof fn only_loops_are_left(onward: [BlockId?]) {
-  require is_in_range(onward)
-  require every id, next in onward { next is none or sources(onward, id) > 0 }
-  claim has_only_loops(onward)
-
-  ids = range_list(0, onward.size)
-  sources_add_up(onward, onward.size)
-  prove ids.sum(id => Int(onward[id] is not none)) == onward.count(next => next is not none)
-  prove every id in 0..onward.size { sources(onward, id) == Int(onward[id] is not none) } by {
-    sum_le(ids.without(id), each => Int(onward[each] is not none), each => sources(onward, each))
-    sum_without(ids, id, each => Int(onward[each] is not none))
-    sum_without(ids, id, each => sources(onward, each))
-  }
-}
-
-proof fn sources_add_up(onward: [BlockId?], end: Int) {
-  require end >= 0
-  claim range_list(0, end).sum(id => sources(onward, id))
-    == onward.count(next => next is some(target) and target < end)
 }

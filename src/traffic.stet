@@ -1,9 +1,12 @@
 // Works out how often each block ran. A profile only counts calls and branches, so the counts of
 // the blocks that jump or run on have to follow from those.
+part proofs/traffic
+
 import ./flow
 import ./machine { BlockId, Exit }
 import ./profile { Count, Outcomes, Profile }
 import ./program { Function }
+import ./runs { Visit, gave, times_held, visits_to }
 
 // `exits` is how often control went from this block to another, or to itself. `held` is how many of
 // those times its branch's condition, as it was written, held. A block can have run and have no
@@ -63,12 +66,26 @@ spec fn has_run(traffic: [Traffic], id: BlockId) -> Bool {
   id < traffic.size and traffic[id].has_run
 }
 
+// Each block's traffic is that of these visits.
+pub spec fn tallies(traffic: [Traffic], visits: [Visit]) -> Bool {
+  every id, block in traffic {
+    block.has_run == (visits_to(visits, id) > 0)
+      and (block.exit is :stop or block.exits == visits_to(visits, id))
+      and if block.exit is :fork(comparison, _, _) {
+        block.held == times_held(visits, id, comparison)
+      }
+  }
+}
+
 // Returns the traffic of each of the function's blocks.
 pub fn of(function: Function, profile: Profile) -> List<Traffic> {
   require profile.branches.size == function.blocks.size
   claim describes(result, function)
   claim stays_in_what_ran(result)
   claim is_what_ran(result.map(block => block.has_run), function, profile)
+  claim every visits: List<Visit> {
+    if gave(visits, function, profile) { tallies(result, visits) }
+  }
 
   var traffic = as_counted(function, profile)
 
@@ -104,6 +121,10 @@ fn as_counted(function: Function, profile: Profile) -> List<Traffic> {
     }
   }
 
+  claim every visits: List<Visit> {
+    if gave(visits, function, profile) { tallies(result, visits) }
+  }
+
   arrivals = count_arrivals(function, profile)
   List.filled_by(function.blocks.size, id => {
     exit = function.exit(id)
@@ -120,6 +141,7 @@ fn as_counted(function: Function, profile: Profile) -> List<Traffic> {
 // Marks the entry as having run, and each block that it can only go on to.
 fn mark_from_entry(edit traffic: [Traffic]) {
   claim traffic.size > 0 and traffic[0].has_run
+  claim if (old traffic)[0].has_run { traffic == old traffic }
   claim every id, block in old traffic {
     traffic[id] == block
       or (traffic[id] == Traffic { ..block, has_run: true }
@@ -179,10 +201,17 @@ fn count_arrivals(function: Function, profile: Profile) -> List<Count> {
     }
   }
 
+  claim every visits: List<Visit> {
+    if gave(visits, function, profile) {
+      every id, count in result { count == visits_to(visits, id) }
+    }
+  }
+
   size = function.blocks.size
   var arrivals = List<Count>.filled(size, 0), onward = List<BlockId?>.filled(size, none)
   arrivals[0] = profile.calls
   for at in 0..size {
+    invariant every id in 0..at { function.leads(id) is not none }
     invariant arrivals.size == size and onward.size == size and arrivals[0] >= profile.calls
     invariant every id in 0..at {
       has_branch_counts(arrivals, function.leads(id), profile.branches[id])
@@ -202,6 +231,13 @@ fn count_arrivals(function: Function, profile: Profile) -> List<Count> {
       }
     }
 
+    invariant every visits: List<Visit> {
+      if gave(visits, function, profile) {
+        has_branches_up_to(arrivals, visits, function, profile.calls, at)
+      }
+    }
+
+    spec earlier = arrivals
     match function.exit(at) {
       :stop => {}
       :go(target) => onward[at] = target
@@ -210,10 +246,24 @@ fn count_arrivals(function: Function, profile: Profile) -> List<Count> {
         arrivals[if_not] += outcomes.failed
       }
     }
+
+    prove every visits: List<Visit> {
+      if gave(visits, function, profile) {
+        has_branches_up_to(arrivals, visits, function, profile.calls, at + 1)
+      }
+    } by {
+      one_more_branch(earlier, arrivals, visits, function, profile, at)
+    }
   }
 
   prove every marks: List<Bool> {
     if explains(marks, function, profile) { flow.spans(marks, arrivals, onward) }
+  }
+
+  prove every visits: List<Visit> {
+    if gave(visits, function, profile) { flow.balances(visits, arrivals, onward) }
+  } by {
+    only_jumps_are_left(arrivals, onward, visits, function, profile)
   }
 
   flow.pass_on(edit arrivals, onward)

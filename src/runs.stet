@@ -1,0 +1,47 @@
+// What it means for a function to run, and for a profile to count that. Only claims use this.
+import ./machine { BlockId, Comparison, Registers, Step }
+import ./profile { Outcomes, Profile }
+import ./program { Function }
+
+// One pass through a block, with the registers as they are when it gets to its ending.
+pub data Visit { block: BlockId, registers: Registers }
+
+pub spec fn Visit.step(self, function: Function) -> Step {
+  if function.blocks.get(@block) is some(block) {
+    block.ending.step(function.next(@block), @registers)
+  } else {
+    :runs_off
+  }
+}
+
+pub spec fn visits_to(visits: [Visit], id: Int) -> Int { visits.count(visit => visit.block == id) }
+
+// The visits are those of some calls of the function, one after another, each of which gets from
+// the entry to a `ret` or a `halt`.
+pub spec fn are_whole_calls(visits: [Visit], function: Function) -> Bool {
+  (visits.is_empty() or visits[0].block == 0) and every at, visit in visits {
+    match visit.step(function) {
+      :stops => at + 1 == visits.size or visits[at + 1].block == 0
+      :goes_to(target) => at + 1 < visits.size and visits[at + 1].block == target
+      :runs_off => false
+    }
+  }
+}
+
+// The profile has the exact counts of these calls.
+pub spec fn gave(visits: [Visit], function: Function, profile: Profile) -> Bool {
+  are_whole_calls(visits, function)
+    and profile.calls == visits.count(visit => visit.step(function) is :stops)
+    and profile.branches.size == function.blocks.size
+    and every id, listed in profile.branches {
+      if function.leads(id) is some(:fork(comparison, _, _)) {
+        outcomes = listed else Outcomes { held: 0, failed: 0 }
+        outcomes.held == times_held(visits, id, comparison)
+          and outcomes.held + outcomes.failed == visits_to(visits, id)
+      }
+    }
+}
+
+pub spec fn times_held(visits: [Visit], id: Int, comparison: Comparison) -> Int {
+  visits.count(visit => visit.block == id and comparison.holds(visit.registers))
+}
