@@ -1,14 +1,34 @@
 // Measures a layout.
+part proofs/cost
+
 import ./layout { Layout, Placed }
-import ./machine { Ending, instruction_bytes }
+import ./machine { Ending, Exit, instruction_bytes }
 import ./profile { Count }
 import ./program { Function }
-import ./traffic { Traffic }
+import ./runs { Visit, times_held, visits_to }
+import ./traffic { Traffic, describes, tallies }
 
 // A count that fits in a Count can pass through many jumps, so their total needs more bits.
 pub data Cost { taken_jumps: i128, hot_bytes: Int }
 
 pub fn of(function: Function, traffic: [Traffic], layout: Layout) -> Cost {
+  proved require describes(traffic, function) and layout.keeps_branches(function)
+  claim result.taken_jumps == jumps_in(traffic, layout.hot) + jumps_in(traffic, layout.cold)
+
+  // If the traffic is that of some visits, the count is of the jumps that the machine takes in
+  // them.
+  claim every visits: List<Visit> {
+    if tallies(traffic, visits) { result.taken_jumps == layout.jumps_during(visits) }
+  }
+
+  prove every visits: List<Visit> {
+    if tallies(traffic, visits) {
+      jumps_in(traffic, layout.hot) + jumps_in(traffic, layout.cold) == layout.jumps_during(visits)
+    }
+  } by {
+    counts_real_jumps(function, traffic, layout, visits)
+  }
+
   hot_instructions = layout.hot.sum(placed => {
     function.blocks[placed.block].instruction_count + instructions_in(placed.ending)
   })
@@ -63,18 +83,4 @@ table instructions_in(ending: Ending) -> Int {
   :stop or :fall            => 0
   :jump(_) or :branch(_, _) => 1
   :branch_and_jump(_, _, _) => 2
-}
-
-pub proof fn written_layout_costs(function: Function, traffic: [Traffic], written: Layout) {
-  require written.is_as_written(function)
-  claim jumps_in(traffic, written.hot) + jumps_in(traffic, written.cold)
-    == jumps_as_written(function, traffic)
-
-  all = written.hot + written.cold
-  placed_costs = all.map(placed => jumps_from(traffic, placed.block, placed.ending))
-  written_costs = range_list(0, function.blocks.size).map(id => written_from(function, traffic, id))
-  prove placed_costs == written_costs
-  prove placed_costs.sum() == jumps_in(traffic, all)
-  prove written_costs.sum() == jumps_as_written(function, traffic)
-  sum_join(written.hot, written.cold, placed => jumps_from(traffic, placed.block, placed.ending))
 }

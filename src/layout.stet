@@ -1,6 +1,7 @@
 // Where a function's blocks are placed, and how each of them ends there.
 import ./machine { BlockId, Ending, Registers }
 import ./program { Function }
+import ./runs { Visit }
 
 pub data Placed { block: BlockId, ending: Ending }
 
@@ -33,6 +34,22 @@ pub spec fn Layout.has_each_block_once(self, function: Function) -> Bool {
 
 pub spec fn Layout.starts_at_entry(self) -> Bool {
   if @hot.size > 0 { @hot[0].block == 0 } else { @cold.size > 0 and @cold[0].block == 0 }
+}
+
+// Each block has the branch that it had, or its opposite, so the same profile still fits it.
+pub spec fn Layout.keeps_branches(self, function: Function) -> Bool {
+  every placed in @hot + @cold {
+    function.leads(placed.block) is some(exit) and placed.ending.fits(exit)
+  }
+}
+
+// How many jumps the machine takes in these visits, with the blocks placed like this.
+pub spec fn Layout.jumps_during(self, visits: [Visit]) -> Int {
+  (@hot + @cold).sum(placed => placed.jumps_during(visits))
+}
+
+pub spec fn Placed.jumps_during(self, visits: [Visit]) -> Int {
+  visits.count(visit => visit.block == @block and @ending.jumps(visit.registers))
 }
 
 // The blocks that are marked as having run are in the hot area, and the others are in the cold one.

@@ -72,6 +72,15 @@ pub spec fn Ending.step(self, next: BlockId?, registers: Registers) -> Step {
   }
 }
 
+// Whether the machine takes a jump here, which a branch does if its condition holds.
+pub spec fn Ending.jumps(self, registers: Registers) -> Bool {
+  match self {
+    :stop | :fall => false
+    :branch(comparison, _) => comparison.holds(registers)
+    :jump(_) | :branch_and_jump(_, _, _) => true
+  }
+}
+
 // Where a block leads, wherever it's placed. A fork's first block is for a comparison that holds.
 pub type Exit = stop | go(BlockId) | fork(Comparison, BlockId, BlockId)
 
@@ -84,9 +93,20 @@ pub spec fn Exit.step(self, registers: Registers) -> Step {
   }
 }
 
+// A block that stops still does, and one with a branch has that same branch or its opposite.
+pub spec fn Ending.fits(self, exit: Exit) -> Bool {
+  match self {
+    :stop => exit is :stop
+    :fall | :jump(_) => exit is :go(_)
+    :branch(comparison, _) | :branch_and_jump(comparison, _, _) =>
+      exit is :fork(written, _, _) and (comparison == written or comparison == written.flipped())
+  }
+}
+
 // Returns where this ending leads when `next` is placed after it, or none if it could run off.
 pub fn Ending.exit(self, next: BlockId?) -> Exit? {
   claim (result is none) == (@can_fall() and next is none)
+  claim if result is some(exit) { @fits(exit) }
   claim if result is some(exit) {
     every registers: Registers { exit.step(registers) == @step(next, registers) }
   }
@@ -104,6 +124,7 @@ pub fn Ending.exit(self, next: BlockId?) -> Exit? {
 // `usually_holds` says which way a fork goes more often.
 pub fn Exit.ending(self, next: BlockId?, usually_holds: Bool) -> Ending {
   claim every registers: Registers { result.step(next, registers) == @step(registers) }
+  claim result.fits(self)
 
   match self {
     :stop => :stop

@@ -9,6 +9,7 @@ import ./traffic { Traffic, describes, stays_in_what_ran }
 pub fn best_layout(function: Function, traffic: [Traffic]) -> Layout {
   proved require describes(traffic, function) and stays_in_what_ran(traffic)
   claim result.keeps_successors(function)
+  claim result.keeps_branches(function)
   claim result.has_each_block_once(function)
   claim result.starts_at_entry()
   claim result.is_split_by(traffic.map(block => block.has_run))
@@ -34,6 +35,7 @@ fn arrange(function: Function, traffic: [Traffic], hot: [BlockId], cold: [BlockI
   proved require describes(traffic, function)
   proved require is_area(hot, traffic, true) and is_area(cold, traffic, false)
   claim result.keeps_successors(function)
+  claim result.keeps_branches(function)
   claim result.has_each_block_once(function)
   claim result.starts_at_entry()
   claim result.is_split_by(traffic.map(block => block.has_run))

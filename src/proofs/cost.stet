@@ -1,0 +1,49 @@
+// Lemmas about counting taken jumps.
+part of cost
+
+pub proof fn written_layout_costs(function: Function, traffic: [Traffic], written: Layout) {
+  require written.is_as_written(function)
+  claim jumps_in(traffic, written.hot) + jumps_in(traffic, written.cold)
+    == jumps_as_written(function, traffic)
+
+  all = written.hot + written.cold
+  placed_costs = all.map(placed => jumps_from(traffic, placed.block, placed.ending))
+  written_costs = range_list(0, function.blocks.size).map(id => written_from(function, traffic, id))
+  prove placed_costs == written_costs
+  prove placed_costs.sum() == jumps_in(traffic, all)
+  prove written_costs.sum() == jumps_as_written(function, traffic)
+  sum_join(written.hot, written.cold, placed => jumps_from(traffic, placed.block, placed.ending))
+}
+
+proof fn counts_real_jumps(
+  function: Function,
+  traffic: [Traffic],
+  layout: Layout,
+  visits: [Visit],
+) {
+  require describes(traffic, function), layout.keeps_branches(function), tallies(traffic, visits)
+  claim jumps_in(traffic, layout.hot) + jumps_in(traffic, layout.cold)
+    == layout.jumps_during(visits)
+
+  prove every placed in layout.hot + layout.cold {
+    jumps_from(traffic, placed.block, placed.ending) == placed.jumps_during(visits)
+  } by {
+    block_takes(placed, traffic[placed.block].exit, visits)
+  }
+
+  sum_join(layout.hot, layout.cold, placed => jumps_from(traffic, placed.block, placed.ending))
+}
+
+proof fn block_takes(placed: Placed, exit: Exit, visits: [Visit]) {
+  require placed.ending.fits(exit)
+  claim placed.jumps_during(visits) == match (placed.ending, exit) {
+    (:stop | :fall, _) => 0
+    (:branch(comparison, _), :fork(written, _, _)) => {
+      held = times_held(visits, placed.block, written)
+      if comparison == written { held } else { visits_to(visits, placed.block) - held }
+    }
+    else => visits_to(visits, placed.block)
+  }
+
+  if not visits.is_empty() { block_takes(placed, exit, visits[..visits.size - 1]) }
+}
