@@ -13,6 +13,7 @@ pub data Cost { taken_jumps: i128, hot_bytes: Int }
 
 pub fn of(function: Function, traffic: [Traffic], layout: Layout) -> Cost {
   proved require describes(traffic, function) and layout.keeps_branches(function)
+  claim result.hot_bytes == layout.hot_bytes(function)
   claim result.taken_jumps == jumps_in(traffic, layout.hot) + jumps_in(traffic, layout.cold)
 
   // If the traffic is that of some visits, the count is of the jumps that the machine takes in

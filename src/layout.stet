@@ -52,6 +52,15 @@ pub spec fn Placed.jumps_during(self, visits: [Visit]) -> Int {
   visits.count(visit => visit.block == @block and @ending.jumps(visit.registers))
 }
 
+// Each instruction in the hot area takes 4 bytes, and that includes the branches and jumps.
+pub spec fn Layout.hot_bytes(self, function: Function) -> Int {
+  4 * @hot.sum(placed => {
+    (function.blocks.get(placed.block)?.instruction_count else 0)
+      + Int(placed.ending is :branch(_, _) | :branch_and_jump(_, _, _))
+      + Int(placed.ending is :jump(_) | :branch_and_jump(_, _, _))
+  })
+}
+
 // The blocks that are marked as having run are in the hot area, and the others are in the cold one.
 pub spec fn Layout.is_split_by(self, ran: [Bool]) -> Bool {
   @hot.all(placed => ran.get(placed.block) == true)

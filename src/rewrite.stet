@@ -3,46 +3,110 @@ import ./cost
 import ./layout { Layout }
 import ./optimizer
 import ./profile { Profile }
-import ./program { Program }
-import ./report
-import ./traffic
+import ./program { Function, Program }
+import ./report { Row }
+import ./runs { Visit, gave, visits_to }
+import ./traffic { Traffic }
 
 // Both lists have an item for each of the program's functions.
-pub data Rewrite { layouts: List<Layout>, rows: List<report.Row> }
+pub data Rewrite { layouts: List<Layout>, rows: List<Row> }
 
 pub fn of(program: Program, profiles: [Profile]) -> Rewrite {
   require profiles.size == program.functions.size
-  claim result.layouts.size == program.functions.size
-  claim every position, chosen in result.layouts {
-    function = program.functions[position]
-    chosen.keeps_successors(function)
-      and chosen.has_each_block_once(function)
-      and chosen.starts_at_entry()
-  }
+  claim result.keeps_the_rules(program, profiles)
 
-  claim every position, chosen in result.layouts {
-    any ran: List<Bool> {
-      traffic.is_what_ran(ran, program.functions[position], profiles[position])
-        and chosen.is_split_by(ran)
-    }
-  }
-
-  claim every row in result.rows { row.after.taken_jumps <= row.before.taken_jumps }
-
-  var layouts = List<Layout>(), rows = List<report.Row>()
+  var layouts = List<Layout>(), rows = List<Row>()
   for position, function in program.functions {
-    counts = traffic.of(function, profiles[position])
-    chosen = optimizer.best_layout(function, counts)
-    written = layout.as_written(function)
-    proof cost.written_layout_costs(function, counts, written)
-    rows.push(report.Row {
-      name: function.name,
-      before: cost.of(function, counts, written),
-      after: cost.of(function, counts, chosen),
-    })
-
+    (chosen, row) = lay_out(function, profiles[position])
     layouts.push(chosen)
+    rows.push(row)
   }
 
   Rewrite { layouts, rows }
+}
+
+// Rules 1 to 5 of NOTES.md, as far as they're about layouts and numbers, and not about text.
+pub spec fn Rewrite.keeps_the_rules(self, program: Program, profiles: [Profile]) -> Bool {
+  size = program.functions.size
+  profiles.size == size
+    and @layouts.size == size
+    and @rows.size == size
+    and every position, function in program.functions {
+      does_the_same(function, @layouts[position])
+        and follows_the_profile(function, profiles[position], @layouts[position], @rows[position])
+        and matches_real_calls(function, profiles[position], @layouts[position], @rows[position])
+    }
+}
+
+spec fn does_the_same(function: Function, chosen: Layout) -> Bool {
+  opaque
+  chosen.keeps_successors(function)
+    and chosen.keeps_branches(function)
+    and chosen.has_each_block_once(function)
+    and chosen.starts_at_entry()
+}
+
+// For any counts, the cold area has just the blocks that never ran, and the row measures the
+// function as it was read and the chosen layout by the same traffic.
+spec fn follows_the_profile(
+  function: Function,
+  profile: Profile,
+  chosen: Layout,
+  row: Row,
+) -> Bool {
+  opaque
+  row.name == function.name
+    and row.after.taken_jumps <= row.before.taken_jumps
+    and row.after.hot_bytes == chosen.hot_bytes(function)
+    and (any written: Layout {
+      written.is_as_written(function) and row.before.hot_bytes == written.hot_bytes(function)
+    })
+    and any counts: List<Traffic> {
+      ran = counts.map(block => block.has_run)
+      traffic.describes(counts, function)
+        and traffic.has_listed_counts(counts, profile)
+        and traffic.is_what_ran(ran, function, profile)
+        and chosen.is_split_by(ran)
+        and row.before.taken_jumps == cost.jumps_as_written(function, counts)
+        and row.after.taken_jumps
+          == cost.jumps_in(counts, chosen.hot) + cost.jumps_in(counts, chosen.cold)
+    }
+}
+
+// If the profile is exact, the row has the jumps that those calls take before and after, and the
+// cold area has just the blocks that they never visit. This uses none of the code that counts.
+spec fn matches_real_calls(function: Function, profile: Profile, chosen: Layout, row: Row) -> Bool {
+  opaque
+  every visits: List<Visit> {
+    if gave(visits, function, profile) {
+      row.before.taken_jumps == visits.count(visit => visit.jumps(function))
+        and row.after.taken_jumps == chosen.jumps_during(visits)
+        and chosen.hot.all(placed => visits_to(visits, placed.block) > 0)
+        and chosen.cold.all(placed => visits_to(visits, placed.block) == 0)
+    }
+  }
+}
+
+fn lay_out(function: Function, profile: Profile) -> (Layout, Row) {
+  claim does_the_same(function, result.0)
+  claim follows_the_profile(function, profile, result.0, result.1)
+  claim matches_real_calls(function, profile, result.0, result.1)
+
+  counts = traffic.of(function, profile)
+  chosen = optimizer.best_layout(function, counts)
+  written = layout.as_written(function)
+  proof cost.written_layout_costs(function, counts, written)
+  prove every visits: List<Visit> {
+    written.jumps_during(visits) == visits.count(visit => visit.jumps(function))
+  } by {
+    cost.written_layout_jumps(function, written, visits)
+  }
+
+  row = Row {
+    name: function.name,
+    before: cost.of(function, counts, written),
+    after: cost.of(function, counts, chosen),
+  }
+
+  (chosen, row)
 }

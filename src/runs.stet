@@ -14,6 +14,11 @@ pub spec fn Visit.step(self, function: Function) -> Step {
   }
 }
 
+// Whether the visit ends with a taken jump, in the function as it was read.
+pub spec fn Visit.jumps(self, function: Function) -> Bool {
+  function.blocks.get(@block) is some(block) and block.ending.jumps(@registers)
+}
+
 pub spec fn visits_to(visits: [Visit], id: Int) -> Int { visits.count(visit => visit.block == id) }
 
 // The visits are those of some calls of the function, one after another, each of which gets from

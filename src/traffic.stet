@@ -20,6 +20,16 @@ pub spec fn describes(traffic: [Traffic], function: Function) -> Bool {
   }
 }
 
+// Each branch has the counts that the profile lists for it, or 0 if it isn't listed.
+pub spec fn has_listed_counts(traffic: [Traffic], profile: Profile) -> Bool {
+  traffic.size == profile.branches.size and every id, block in traffic {
+    if block.exit is :fork(_, _, _) {
+      outcomes = profile.branches[id] else Outcomes { held: 0, failed: 0 }
+      block.held == outcomes.held and block.exits == outcomes.held + outcomes.failed
+    }
+  }
+}
+
 // The marks include every block that has to have run, going by the profile.
 pub spec fn explains(marks: [Bool], function: Function, profile: Profile) -> Bool {
   marks.size == function.blocks.size
@@ -81,6 +91,7 @@ pub spec fn tallies(traffic: [Traffic], visits: [Visit]) -> Bool {
 pub fn of(function: Function, profile: Profile) -> List<Traffic> {
   require profile.branches.size == function.blocks.size
   claim describes(result, function)
+  claim has_listed_counts(result, profile)
   claim stays_in_what_ran(result)
   claim is_what_ran(result.map(block => block.has_run), function, profile)
   claim every visits: List<Visit> {
@@ -107,14 +118,8 @@ fn as_counted(function: Function, profile: Profile) -> List<Traffic> {
   proved require profile.branches.size == function.blocks.size
   claim result.size == function.blocks.size and (profile.calls == 0 or result[0].has_run)
   claim stays_in_what_ran(result)
-  claim every id, block in result {
-    function.leads(id) == block.exit
-      and if block.exit is :fork(_, _, _) {
-        outcomes = profile.branches[id] else Outcomes { held: 0, failed: 0 }
-        block.held == outcomes.held and block.exits == outcomes.held + outcomes.failed
-      }
-  }
-
+  claim has_listed_counts(result, profile)
+  claim every id, block in result { function.leads(id) == block.exit }
   claim every marks: List<Bool> {
     if explains(marks, function, profile) {
       every id, block in result { marks[id] or not block.has_run }

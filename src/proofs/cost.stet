@@ -47,3 +47,29 @@ proof fn block_takes(placed: Placed, exit: Exit, visits: [Visit]) {
 
   if not visits.is_empty() { block_takes(placed, exit, visits[..visits.size - 1]) }
 }
+
+pub proof fn written_layout_jumps(function: Function, written: Layout, visits: [Visit]) {
+  require written.is_as_written(function)
+  claim written.jumps_during(visits) == visits.count(visit => visit.jumps(function))
+
+  all = written.hot + written.cold
+  first_blocks_jump(function, all, visits, all.size)
+}
+
+proof fn first_blocks_jump(function: Function, all: [Placed], visits: [Visit], end: Int) {
+  require 0 <= end <= all.size, all.size == function.blocks.size
+  require every id, placed in all {
+    placed.block == id and placed.ending == function.blocks[id].ending
+  }
+
+  decreases end
+  claim all[..end].sum(placed => placed.jumps_during(visits))
+    == visits.count(visit => visit.block < end and visit.jumps(function))
+
+  if end > 0 {
+    first_blocks_jump(function, all, visits, end - 1)
+    prove visits.count(visit => visit.block < end and visit.jumps(function))
+      == visits.count(visit => visit.block < end - 1 and visit.jumps(function))
+        + all[end - 1].jumps_during(visits)
+  }
+}
