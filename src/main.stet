@@ -23,7 +23,47 @@ Options is cli.Cli {
 // The ways that a run can fail. Each one holds the message for the user.
 type Failure = bad_input(Text) | bad_file(Text) | write_failed(Text)
 
+// Nothing but `run`'s one save changes a file.
+claim never uses files except [files.read, io.save_or_print]
+claim never uses io.save_or_print except [run]
+
 fn run(options: Options) {
+  claim io.save_or_print.calls.size <= 1
+  claim if succeeds {
+    io.save_or_print returned _ and printer.print returned _ and report.text called
+  }
+
+  // It saves only to the output, which it has found to be neither input, and only once it has
+  // accepted both of those.
+  claim before io.save_or_print(path, _) {
+    path == options.out.path()
+      and io.is_same_file(options.program.path(), options.out.path()) returned false
+      and io.is_same_file(options.profile.path(), options.out.path()) returned false
+      and parser.parse returned _
+      and profile.parse returned _
+  }
+
+  // What's written and what's reported come from one rewrite, which keeps the rules for the program
+  // and the profile that were read.
+  claim rewrite.of.calls.size <= 1
+  claim before rewrite.of(program, profiles) {
+    last parser.parse returned parsed
+      and identical(parsed, program)
+      and last profile.parse returned counted
+      and counted == profiles
+  }
+
+  claim before printer.print(program, layouts, _) {
+    last rewrite.of(given, profiles) returned rewritten
+      and identical(given, program)
+      and rewritten.keeps_the_rules(program, profiles)
+      and rewritten.layouts == layouts
+  }
+
+  claim before report.text(rows) {
+    last rewrite.of returned rewritten and rewritten.rows == rows
+  }
+
   program_text = read_input(options.program, options.out)
   profile_text = read_input(options.profile, options.out)
   program = parser.parse(program_text) catch e { fail mistake(options.program, e) }
