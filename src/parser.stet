@@ -185,6 +185,11 @@ fn read_operands(edit reader: Reader, operands: Operands) {
 }
 
 fn read_register(edit reader: Reader) -> Register {
+  // The register's number is the one that the printer would write the same way.
+  claim if succeeds {
+    last source.Reader.word returned read and read.text.bytes == "r".bytes + signed_decimal(result)
+  }
+
   word = reader.word("a register")
   match word.text.bytes {
     ['r', digit] if digit is '0'..='9' => digit - '0'
