@@ -52,6 +52,15 @@ pub type Ending =
 
 pub fn Ending.can_fall(self) -> Bool { self is :fall | :branch(_, _) }
 
+// Each block that the ending names is one of the first `size`.
+pub spec fn Ending.stays_below(self, size: Int) -> Bool {
+  match self {
+    :stop | :fall => true
+    :jump(target) | :branch(_, target) => target < size
+    :branch_and_jump(_, target, other) => target < size and other < size
+  }
+}
+
 // What the machine does after a block. Only a broken program runs off the end of its function.
 pub type Step = stops | goes_to(BlockId) | runs_off
 

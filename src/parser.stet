@@ -29,10 +29,29 @@ type Draft {
   targets: List<Word> = [],
 }
 
+// The labels and the blocks name each other.
+spec fn Draft.is_labeled(self) -> Bool {
+  (every id, block in @blocks { @labels.get(block.label) == id })
+    and every _, id in @labels { id < @blocks.size }
+}
+
+// The last block in each area can't run on.
+spec fn Draft.is_closed(self) -> Bool {
+  @hot_count <= @blocks.size and every id, block in @blocks {
+    if id + 1 == @hot_count or id + 1 == @blocks.size { not block.ending.can_fall() }
+  }
+}
+
 pub fn parse(text: Str) -> Program fails ParseError {
+  claim if succeeds {
+    every function in result.functions { function.is_well_formed() }
+  }
+
   var reader = Reader(text), drafts = List<Draft>(), names = Map<Str, Size>()
   var is_cold = false, word = reader.start_line()
   while word is some(keyword) {
+    invariant every draft in drafts { draft.is_labeled() and draft.is_closed() }
+
     if keyword.text == "cold" and not is_cold {
       reader.end_line()
       is_cold = true
@@ -64,8 +83,14 @@ pub fn parse(text: Str) -> Program fails ParseError {
 // Reads the blocks under a `fn` line. Returns the `fn` or `cold` that follows them, if there is
 // one.
 fn Draft.read_blocks(edit self, edit reader: Reader, take text: Str, name: Word) -> Word? {
+  proved require @is_labeled() and @is_closed()
+  claim if succeeds { @is_labeled() and @is_closed() }
+
   var block: OpenBlock? = none
   loop {
+    invariant @is_labeled() and @hot_count == old @hot_count and @hot_count <= @blocks.size
+    invariant @hot_count == 0 or not @blocks[@hot_count - 1].ending.can_fall()
+
     word = reader.start_line()
     if word is some(label) and reader.eat_colon() {
       if block is some(finished) { @add(finished, reader, text) }
@@ -87,6 +112,8 @@ fn Draft.read_blocks(edit self, edit reader: Reader, take text: Str, name: Word)
 
 fn Draft.add(edit self, block: OpenBlock, reader: Reader, text: Str) {
   from block, text
+  proved require @is_labeled()
+  claim if succeeds { @is_labeled() }
 
   label = block.label
   if @labels.put(label.text, @blocks.size) is not none {
@@ -103,6 +130,9 @@ fn Draft.add(edit self, block: OpenBlock, reader: Reader, text: Str) {
 
 // Makes each ending's targets the blocks that their labels name.
 fn Draft.link(take self, reader: Reader) -> Function {
+  proved require @is_labeled() and @is_closed()
+  claim if succeeds { result.is_well_formed() }
+
   Draft { name, blocks: unlinked, hot_count, labels, targets } = take self
   ids = targets.map(target => {
     labels.get(target.text)

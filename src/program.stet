@@ -26,3 +26,12 @@ pub fn Function.exit(self, id: BlockId) -> Exit {
 
   @blocks[id].ending.exit(@next(id)) else panic("the parser refuses a block that can run off")
 }
+
+// Each label names just one block, and every block stops or leads to blocks of this function.
+pub spec fn Function.is_well_formed(self) -> Bool {
+  every id, block in @blocks {
+    @labels.get(block.label) == id
+      and block.ending.stays_below(@blocks.size)
+      and @leads(id) is not none
+  }
+}
