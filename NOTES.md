@@ -23,8 +23,9 @@
 - Chains are used only if they take strictly fewer jumps than the written order does once its cold
   blocks are gone. They're built greedily, so they needn't be the best order.
 - The entry's chain is first. The others follow in the order of the busiest edge that touches each.
-- Functions keep their order in each area, and cold blocks keep theirs. A function that never ran
-  moves to the cold area whole, and a block in the cold area that did run comes back.
+- Functions keep their order in each area, which is the order in which the program first names them.
+  Cold blocks keep theirs. A function that never ran moves to the cold area whole, and a block in
+  the cold area that did run comes back.
 - A block ran if a count leads to it or from it. A function's entry ran if any of its blocks did,
   even if the profile missed the calls. If a block with no branch ran, so did the one it leads to.
 - Counts needn't add up, since a profile may be sampled. But one function's counts together can't

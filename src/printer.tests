@@ -40,3 +40,12 @@ test "a block's own lines keep their spacing and comments" {
   expect reprinted("; a\nfn f ; b\n x: ; c\n\tout  r1 ; d\n; e\n out r2\n ; f\n jmp  x ; g")
     == "fn f\nx: ; c\n\tout  r1 ; d\n; e\n out r2\n  jmp x\n\n"
 }
+
+test "both areas have the functions in the order in which the program first names them" {
+  expect reprinted(
+    "fn g\na:\nret\nfn f\na:\nret\ncold\nfn h\na:\nret\nfn f\nb:\nret\nfn g\nb:\nret"
+  )
+      .lines()
+      .filter(line => line.starts_with("fn") or line == "cold")
+    == ["fn g", "fn f", "cold", "fn g", "fn f", "fn h"]
+}
