@@ -47,10 +47,12 @@ pub fn taken_jumps(traffic: [Traffic], layout: Layout) -> i128 {
   taken_in(traffic, layout.hot) + taken_in(traffic, layout.cold)
 }
 
+// The same count for one area, in exact arithmetic.
 pub spec fn jumps_in(traffic: [Traffic], area: [Placed]) -> Int {
   area.sum(placed => jumps_from(traffic, placed.block, placed.ending))
 }
 
+// The same count for the function as it was read.
 pub spec fn jumps_as_written(function: Function, traffic: [Traffic]) -> Int {
   range_list(0, function.blocks.size).sum(id => written_from(function, traffic, id))
 }

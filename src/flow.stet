@@ -28,6 +28,7 @@ pub spec fn follows(visits: [Visit], onward: [BlockId?]) -> Bool {
   }
 }
 
+// How many visits to this block come from one whose count hasn't been passed on.
 pub spec fn pending(visits: [Visit], onward: [BlockId?], id: Int) -> Int {
   visits.count(
     visit => visit.block < onward.size and onward[visit.block] is some(target) and target == id
@@ -113,34 +114,13 @@ fn pass_along_paths(edit arrivals: [Count], edit onward: [BlockId?]) {
 
   var awaited = count_sources(onward)
   for start in 0..onward.size {
-    invariant every id in 0..onward.size { awaited[id] == sources(onward, id) }
-    invariant every id in 0..start { onward[id] is none or awaited[id] > 0 }
-    invariant every id in 0..onward.size { onward[id] == (old onward)[id] or awaited[id] == 0 }
-    invariant is_passed(arrivals, onward, old onward) and is_in_range(onward)
-    invariant every id in 0..arrivals.size { arrivals[id] >= (old arrivals)[id] }
-    invariant every marks: List<Bool> {
-      if spans(marks, old arrivals, old onward) { spans(marks, arrivals, old onward) }
-    }
-
-    invariant every visits: List<Visit> {
-      if balances(visits, old arrivals, old onward) { balances(visits, arrivals, onward) }
-    }
-
     var at: BlockId = start
     while awaited[at] == 0 and onward[at] is some(target) {
       invariant every id in 0..onward.size { awaited[id] == sources(onward, id) }
       invariant every id in 0..=start { id == at or onward[id] is none or awaited[id] > 0 }
       invariant every id in 0..onward.size { onward[id] == (old onward)[id] or awaited[id] == 0 }
-      invariant is_passed(arrivals, onward, old onward) and is_in_range(onward)
-      invariant every id in 0..arrivals.size { arrivals[id] >= (old arrivals)[id] }
-      invariant every marks: List<Bool> {
-        if spans(marks, old arrivals, old onward) { spans(marks, arrivals, old onward) }
-      }
 
-      invariant every visits: List<Visit> {
-        if balances(visits, old arrivals, old onward) { balances(visits, arrivals, onward) }
-      }
-
+      // The target still waits for this block, so it can't have passed its own count on too soon.
       prove awaited[target] > 0
       spec was_arrivals = arrivals
       spec was_onward = onward
@@ -166,9 +146,7 @@ fn count_sources(onward: [BlockId?]) -> List<Int> {
   claim every id in 0..onward.size { result[id] == sources(onward, id) }
 
   var counts = List.filled(onward.size, 0)
-  for at, next in onward {
-    invariant every id in 0..onward.size { counts[id] == sources(onward[..at], id) }
-
+  for next in onward {
     if next is some(target) { counts[target] += 1 }
   }
 
@@ -196,13 +174,8 @@ fn pass_round_loops(edit arrivals: [Count], edit onward: [BlockId?]) {
   for start in 0..onward.size {
     invariant has_only_loops(onward) and is_passed(arrivals, onward, old onward)
     invariant every id in 0..start { onward[id] is none }
-    invariant every id in 0..arrivals.size { arrivals[id] >= (old arrivals)[id] }
     invariant every id, next in old onward {
       next is not none or arrivals[id] == (old arrivals)[id]
-    }
-
-    invariant every marks: List<Bool> {
-      if spans(marks, old arrivals, old onward) { spans(marks, arrivals, old onward) }
     }
 
     take_loop(edit onward, start, edit members)
@@ -210,6 +183,7 @@ fn pass_round_loops(edit arrivals: [Count], edit onward: [BlockId?]) {
   }
 }
 
+// Gives each member the total of all their counts.
 fn share(edit arrivals: [Count], members: [BlockId]) {
   claim every id in 0..arrivals.size {
     arrivals[id]
@@ -248,7 +222,6 @@ fn take_loop(edit onward: [BlockId?], start: BlockId, edit members: List<BlockId
   members.clear()
   while onward[at] is some(target) {
     invariant at < onward.size and is_in_range(onward)
-    invariant if members.is_empty() { at == start } else { members[0] == start }
     invariant every id, next in onward {
       sources(onward, id) + Int(id == at) == Int(next is not none) + Int(id == start)
     }
@@ -273,9 +246,11 @@ fn take_loop(edit onward: [BlockId?], start: BlockId, edit members: List<BlockId
     at = target
   }
 
+  // No block has two sources, so the walk can only end where it began.
   prove at == start
 }
 
+// A marked block only leads to a marked one.
 spec fn is_closed(marks: [Bool], onward: [BlockId?]) -> Bool {
   marks.size == onward.size and every id, next in onward {
     if marks[id] and next is some(target) { marks.get(target) == true }

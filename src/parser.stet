@@ -88,7 +88,6 @@ fn Draft.read_blocks(edit self, edit reader: Reader, take text: Str, name: Word)
 
   var block: OpenBlock? = none
   loop {
-    invariant @is_labeled() and @hot_count == old @hot_count and @hot_count <= @blocks.size
     invariant @hot_count == 0 or not @blocks[@hot_count - 1].ending.can_fall()
 
     word = reader.start_line()

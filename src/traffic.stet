@@ -102,13 +102,6 @@ pub fn of(function: Function, profile: Profile) -> List<Traffic> {
 
   // A sampled profile can miss the calls, but nothing runs unless the entry did.
   if traffic.any(block => block.has_run) { mark_from_entry(edit traffic) }
-  prove every marks: List<Bool> {
-    if explains(marks, function, profile) { follows_jumps(marks, traffic) }
-  }
-
-  prove every id in 0..traffic.size {
-    explains_exit(traffic.map(each => each.has_run), id, function.leads(id), profile.branches[id])
-  }
 
   traffic
 }
@@ -216,18 +209,9 @@ fn count_arrivals(function: Function, profile: Profile) -> List<Count> {
   var arrivals = List<Count>.filled(size, 0), onward = List<BlockId?>.filled(size, none)
   arrivals[0] = profile.calls
   for at in 0..size {
-    invariant every id in 0..at { function.leads(id) is not none }
     invariant arrivals.size == size and onward.size == size and arrivals[0] >= profile.calls
     invariant every id in 0..at {
       has_branch_counts(arrivals, function.leads(id), profile.branches[id])
-    }
-
-    invariant every id, next in onward {
-      if id < at and function.leads(id) is some(:go(target)) {
-        next == target
-      } else {
-        next is none
-      }
     }
 
     invariant every marks: List<Bool> {
@@ -259,10 +243,6 @@ fn count_arrivals(function: Function, profile: Profile) -> List<Count> {
     } by {
       one_more_branch(earlier, arrivals, visits, function, profile, at)
     }
-  }
-
-  prove every marks: List<Bool> {
-    if explains(marks, function, profile) { flow.spans(marks, arrivals, onward) }
   }
 
   prove every visits: List<Visit> {

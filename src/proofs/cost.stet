@@ -11,8 +11,6 @@ pub proof fn written_layout_costs(function: Function, traffic: [Traffic], writte
   written_costs = range_list(0, function.blocks.size).map(id => written_from(function, traffic, id))
   prove placed_costs == written_costs
   prove placed_costs.sum() == jumps_in(traffic, all)
-  prove written_costs.sum() == jumps_as_written(function, traffic)
-  sum_join(written.hot, written.cold, placed => jumps_from(traffic, placed.block, placed.ending))
 }
 
 proof fn counts_real_jumps(
@@ -27,25 +25,7 @@ proof fn counts_real_jumps(
 
   prove every placed in layout.hot + layout.cold {
     jumps_from(traffic, placed.block, placed.ending) == placed.jumps_during(visits)
-  } by {
-    block_takes(placed, traffic[placed.block].exit, visits)
   }
-
-  sum_join(layout.hot, layout.cold, placed => jumps_from(traffic, placed.block, placed.ending))
-}
-
-proof fn block_takes(placed: Placed, exit: Exit, visits: [Visit]) {
-  require placed.ending.fits(exit)
-  claim placed.jumps_during(visits) == match (placed.ending, exit) {
-    (:stop | :fall, _) => 0
-    (:branch(comparison, _), :fork(written, _, _)) => {
-      held = times_held(visits, placed.block, written)
-      if comparison == written { held } else { visits_to(visits, placed.block) - held }
-    }
-    else => visits_to(visits, placed.block)
-  }
-
-  if not visits.is_empty() { block_takes(placed, exit, visits[..visits.size - 1]) }
 }
 
 pub proof fn written_layout_jumps(function: Function, written: Layout, visits: [Visit]) {
@@ -66,10 +46,5 @@ proof fn first_blocks_jump(function: Function, all: [Placed], visits: [Visit], e
   claim all[..end].sum(placed => placed.jumps_during(visits))
     == visits.count(visit => visit.block < end and visit.jumps(function))
 
-  if end > 0 {
-    first_blocks_jump(function, all, visits, end - 1)
-    prove visits.count(visit => visit.block < end and visit.jumps(function))
-      == visits.count(visit => visit.block < end - 1 and visit.jumps(function))
-        + all[end - 1].jumps_during(visits)
-  }
+  if end > 0 { first_blocks_jump(function, all, visits, end - 1) }
 }

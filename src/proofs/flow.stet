@@ -12,8 +12,6 @@ proof fn only_loops_are_left(onward: [BlockId?]) {
   prove ids.sum(id => Int(onward[id] is not none)) == onward.count(next => next is not none)
   prove every id in 0..onward.size { sources(onward, id) == Int(onward[id] is not none) } by {
     sum_le(ids.without(id), each => Int(onward[each] is not none), each => sources(onward, each))
-    sum_without(ids, id, each => Int(onward[each] is not none))
-    sum_without(ids, id, each => sources(onward, each))
   }
 }
 
@@ -46,16 +44,7 @@ proof fn passing_keeps_balance(
     pending(visits, onward, id)
       == pending(visits, onward.with_item_at(at, none), id)
         + if id == target { visits_to(visits, at) } else { 0 }
-  } by {
-    pending_moves(visits, onward, at, target, id)
   }
-}
-
-proof fn pending_moves(visits: [Visit], onward: [BlockId?], at: BlockId, target: BlockId, id: Int) {
-  require at < onward.size, onward[at] == target
-  claim pending(visits, onward, id)
-    == pending(visits, onward.with_item_at(at, none), id)
-      + if id == target { visits_to(visits, at) } else { 0 }
 }
 
 // A call that got into a loop with no branch would never have finished.
@@ -68,9 +57,6 @@ proof fn loops_are_never_entered(visits: [Visit], arrivals: [Count], onward: [Bl
   prove every at, visit in visits { onward[visit.block] is none } by {
     is_outside_loops(visits, onward, at)
   }
-
-  prove every id in 0..onward.size { pending(visits, onward, id) == 0 }
-  prove every id, next in onward { next is none or visits_to(visits, id) == 0 }
 }
 
 proof fn is_outside_loops(visits: [Visit], onward: [BlockId?], at: Int) {

@@ -91,7 +91,6 @@ proof fn only_jumps_are_left(
 
   claim flow.balances(visits, arrivals, onward)
 
-  prove flow.follows(visits, onward)
   prove every id, count in arrivals {
     count + flow.pending(visits, onward, id) == visits_to(visits, id)
   } by {

@@ -1,0 +1,37 @@
+// The lemma behind rule 2.
+part of optimizer
+
+// A block that loses its neighbor to the cold area never ran on into it, so takes no more jumps.
+proof fn moving_out_costs_nothing(
+  function: Function,
+  traffic: [Traffic],
+  hot: [BlockId],
+  cold: [BlockId],
+  moved: Layout,
+) {
+  require describes(traffic, function), stays_in_what_ran(traffic)
+  require is_area(hot, traffic, true), is_area(cold, traffic, false)
+  require is_in_order(hot, traffic, true), is_in_order(cold, traffic, false)
+  require is_placed(moved.hot, traffic, hot), is_placed(moved.cold, traffic, cold)
+  claim cost.jumps_in(traffic, moved.hot) + cost.jumps_in(traffic, moved.cold)
+    <= cost.jumps_as_written(function, traffic)
+
+  prove every placed in moved.hot {
+    cost.jumps_from(traffic, placed.block, placed.ending)
+      <= cost.written_from(function, traffic, placed.block)
+  }
+
+  prove every placed in moved.cold { cost.jumps_from(traffic, placed.block, placed.ending) == 0 }
+  prove cost.jumps_in(traffic, moved.cold) == 0
+  prove cost.jumps_in(traffic, moved.hot)
+    <= moved.hot.sum(placed => cost.written_from(function, traffic, placed.block))
+  prove moved.hot.map(placed => Int(placed.block)) == hot.map(id => Int(id))
+  prove moved.hot.sum(placed => cost.written_from(function, traffic, placed.block))
+    == hot.map(id => Int(id)).sum(id => cost.written_from(function, traffic, id))
+
+  filter_sum(
+    range_list(0, traffic.size),
+    id => traffic.get(id)?.has_run == true,
+    id => cost.written_from(function, traffic, id),
+  )
+}
