@@ -8,6 +8,9 @@
   also gives the number of calls of each function. The counts of jumps are worked out from those.
 - **What happens when the chains would take more jumps than the function does now?** Its blocks keep
   their order, but those that never ran still move to the cold area, since that costs no jump.
+- **Which blocks ran, if a sampled profile has counts deep in a function but none on the way there?**
+  Only those that must have: the entry, and what it leads to up to its first branch. Past a branch
+  with no counts, both ways are taken never to have run, though one of them did.
 
 ## Rules that must always hold
 1. My program does what it did before: whatever is in the registers, each block leads to the same

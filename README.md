@@ -20,7 +20,7 @@ and returns aren't counted. *Hot bytes* is the size of the code that isn't in th
 
 It exits with 1 for a mistake in the program or the profile, with 2 for a wrong command line or a
 file that can't be read as UTF-8, and with 3 if it couldn't write. A million blocks (50 MB) take
-about 0.6 s and 320 MB.
+about 0.6 s and 330 MB.
 
 ## Programs
 The machine has 16 registers of signed 64-bit numbers, r0 to r15. Each instruction takes 4 bytes,
@@ -63,17 +63,44 @@ A function or a branch that isn't listed has counts of 0. A branch can be listed
 condition, as in `start: bge 97 3`, so the same profile also fits the new program.
 
 ## What's proved, and what's tested
-These are proved of the layout that's chosen for a function, for any program and any counts:
-- Whatever is in the registers, each block leads to the same block as before, and the function
-  starts at the same block.
-- Each block is placed exactly once.
-- Unless the function is left just as it was, its cold area has the blocks that were found never to
-  have run, and no others. Finding them is only tested.
-- Its count of taken jumps doesn't rise. That holds because the counts are compared on every run,
-  and the function is left as it was if they would. The counting is only tested.
+The tool reads text into blocks and counts, chooses a layout for each function, and writes text.
 
-The rest is only tested: reading and writing the text, the report, that the chains save any jumps,
-and that the output file is written whole or not at all. An emulator that shares no code with the
-tool runs random programs before and after, and the tests compare the blocks visited, the output,
-the jumps really taken and which blocks are cold. The chains are compared with a plain version.
+**Proved of the layouts and the report's rows,** for any blocks and any counts (src/rewrite.stet):
+- Whatever is in the registers, each block leads to the same block as before, and the function
+  starts at the same block. Each block is placed exactly once.
+- The hot area has just the blocks that must have run, going by the profile, and the cold area has
+  all the others. NOTES.md says what follows from a count.
+- A function's count of taken jumps doesn't rise.
+- Its row has its name, and the taken jumps and hot bytes of the function as it was read and of the
+  layout that's passed on to be written.
+- If the profile has the exact counts of some calls that each got to their `ret` or `halt`, the row
+  has the very jumps that those calls take, before and after, and the cold area has just the blocks
+  that they never visit. For any other profile, how often a block with no branch was left is an
+  estimate, which is only tested, and the row's jumps rest on it.
+
+**Proved of the text,** in parts that aren't joined up:
+- In a program that's accepted, no two blocks of a function have the same label, each branch and
+  jump leads to a block of its own function, and no block runs off the end of its area.
+- A register is read as the number that its name gives.
+- A function's part of an area is written as its `fn` line and then, in the layout's order, each
+  block's kept text and the branch and jump that the layout gives it.
+
+**Proved of files** (src/main.stet): the tool changes files by at most one save. That's to the
+output, after both inputs have been accepted and the output has been found to be neither of them.
+
+**Where the proofs stop.** They're about runs that don't panic, and don't show that a run ends.
+They take the machine to be what src/machine.stet, src/runs.stet and `Function.next` say it is.
 Indexes and sums that aren't proved safe are checked at run time.
+
+**Only tested:**
+- That the blocks, their instruction counts and the profile's counts are the ones in the text, that
+  a valid file is accepted, and that any other mistake is refused, at the right line.
+- Putting the functions' parts together into a file, and that this text means what the layouts do.
+- The report's table, with its totals and percentages.
+- That the chains save any jumps. They're compared with a plain version, and so are the estimates.
+- That the output file is written whole or not at all.
+
+An emulator that shares no code with the tool runs random programs before and after. They use every
+instruction and register, odd names and untidy spacing. The tests compare the blocks visited, the
+output, each block's exact text, the jumps really taken, the hot bytes and which blocks are cold.
+Each condition is also tried on each pair of registers, flipped and not.
