@@ -142,3 +142,20 @@ test "any counts at all give a program that does the same, with no more jumps" (
 
   expect first.costs.all(costs => costs.2.taken_jumps <= costs.1.taken_jumps)
 }
+
+test "the jump after a call that never returns isn't counted, so no real jump is added for it" {
+  code = "fn main\na:\nin r1\nbeq r1, r0, c\nb:\ncall die\njmp d\nc:\nd:\nhalt\nfn die\na:\nhalt"
+
+  // This is the exact profile of 40 runs on the input 0, and 60 on the input 1.
+  written = rewritten(code, "fn main 100\na: beq 40 60\nfn die 60")
+  real_jumps = 40 * real_cost(written.text, [0], "main").taken_jumps
+    + 60 * real_cost(written.text, [1], "main").taken_jumps
+  (_, before, after) = written.costs[0]
+  expect real_jumps <= 40
+  expect before.taken_jumps == 40 and after.taken_jumps == real_jumps
+}
+
+test "a block that's only reached past a call that never returns moves out" {
+  code = "fn main\na:\ncall die\nb:\nret\nfn die\na:\nhalt"
+  expect rewritten(code, "fn main 1\nfn die 1").text.ends_with("cold\n\nfn main\nb:\nret\n\n")
+}
