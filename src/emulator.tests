@@ -17,6 +17,7 @@ pub fn Line.names_a_block(self) -> Bool { @is_branch() or @words.first() == "jmp
 pub data Run {
   finished: Bool = false,
   visited: List<Place> = [],
+  exits: Map<Place, Int> = Map(),  // How often control went from each block to a block.
   output: List<Int> = [],
   calls: Map<Text, Int> = Map(),
   taken_jumps: Map<Text, Int> = Map(),
@@ -85,11 +86,16 @@ pub fn run(text: Str, input: [Int], max_blocks: Int) -> Run {
 
     if target is some(label) {
       seen.taken_jumps.increment(line.function)
+      seen.exits.increment(place)
       at = labels[(line.function, label)]
     } else {
       // No program may run on into another function, or from one area into the other.
       expect lines[at + 1].function == lines[at].function
       expect lines[at + 1].is_cold == lines[at].is_cold
+      if lines[at + 1].words.is_empty() {
+        seen.exits.increment((lines[at].function, lines[at].label))
+      }
+
       at += 1
     }
   }

@@ -28,7 +28,7 @@ fn real_cost(text: Str, input: [Int], function: Str) -> cost.Cost {
 test "the report's numbers are those of real runs" (seed: u32) {
   given = sample(seed)
   written = rewritten(given.text, given.run.profile())
-  expect written.costs.size == 3
+  expect written.costs.size == 5
   for (function, before, after) in written.costs {
     expect before == real_cost(given.text, given.input, function)
     expect after == real_cost(written.text, given.input, function)

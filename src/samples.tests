@@ -57,14 +57,37 @@ fn shuffled_names(edit rng: random.Rng) -> List<Text> {
   shuffled
 }
 
-// `main` calls one function a few times, which may call another. Either may already have blocks in
-// the cold area. Only the first can halt, since a profile doesn't show that a call never came back.
+// `main` calls `work` a few times. `helper` never halts, and `fatal` and `quit` never return. Only
+// `work` can do either, since a profile doesn't show which call of such a function didn't come
+// back.
+table Role | max_size: Int {
+  work     | 12
+  helper   | 12
+  fatal    | 4
+  quit     | 2
+}
+
+// Any function but `main` may already have blocks in the cold area.
 fn random_program(edit rng: random.Rng) -> Text {
   functions = shuffled_names(edit rng)
-  var hot = "fn main\nstart:\n{"  call {functions[0]}\n".repeat(1 + rng.below(12))}  halt\n"
-  var cold: List<Text> = ["", ""]
-  for function in 0..2 {
-    size = 1 + rng.below(12)
+  [work, helper, fatal, quit] = functions[..4].map(name => "  call {name}\n") else panic("four")
+  var hot = "fn main\nstart:\n{work.repeat(1 + rng.below(12))}  halt\n"
+  var cold = List<Text>.filled(Role.all.size, "")
+  for function, role in Role.all {
+    calls: List<Text> = match role {
+      :work => [helper, helper, helper, fatal, helper + quit, fatal + helper]
+      :helper => [helper, "", ""]
+      :fatal | :quit => [helper, quit, fatal]
+    }
+
+    stops: List<Text> = match role {
+      :work => ["  ret\n", "  ret\n", "  ret\n", "  ret\n", "  halt\n"]
+      :helper => ["  ret\n"]
+      :fatal => ["  halt\n", "{quit}  ret\n", "{fatal}  ret\n"]
+      :quit => ["  halt\n"]
+    }
+
+    size = 1 + rng.below(role.max_size)
     labels = shuffled_names(edit rng)
     hot_count = if rng.below(3) == 0 { rng.below(size) } else { size }
     for id in 0..size {
@@ -73,10 +96,9 @@ fn random_program(edit rng: random.Rng) -> Text {
       area.add("{labels[id]}:\n")
       for _ in 0..rng.below(3) { area.add(random_instruction(edit rng)) }
       if rng.below(2) == 0 { area.add("  out {random_register(edit rng)}\n") }
-      if function == 0 and rng.below(6) == 0 { area.add("  call {functions[1]}\n") }
-      stop = if function == 0 and rng.below(5) == 0 { "halt" } else { "ret" }
+      if rng.below(4) == 0 { area.add(calls[rng.below(calls.size)]) }
       can_fall = id + 1 != size and id + 1 != hot_count
-      area.add(random_ending(edit rng, labels[..size], stop, can_fall))
+      area.add(random_ending(edit rng, labels[..size], stops[rng.below(stops.size)], can_fall))
     }
   }
 
@@ -104,7 +126,7 @@ fn random_ending(edit rng: random.Rng, labels: [Text], stop: Str, can_fall: Bool
   branch = random_branch(edit rng, labels[rng.below(labels.size)])
   jump = "  jmp {labels[rng.below(labels.size)]}\n"
   match rng.below(if can_fall { 10 } else { 4 }) {
-    0 => "  {stop}\n"
+    0 => stop
     1 => jump
     2 | 3 => branch + jump
     4 => ""

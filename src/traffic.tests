@@ -37,7 +37,7 @@ test "the counts are those of a real run" (seed: u32) {
       label = function.blocks[id].label
       visits = sample.run.visited.count(place => place.0 == function.name and place.1 == label)
       expect block.has_run == (visits > 0)
-      expect block.exits == if block.exit is :stop { 0 } else { visits }
+      expect block.exits == (sample.run.exits.get(("{function.name}", "{label}")) else 0)
     }
   }
 }
