@@ -29,12 +29,17 @@
 - Functions keep their order in each area, which is the order in which the program first names them.
   Cold blocks keep theirs. A function that never ran moves to the cold area whole, and a block in
   the cold area that did run comes back.
+- A function can return if there's a way from its entry to a `ret` on which every call can. One in
+  another file is taken to return. A block that calls a function that can't return is a *dead end*.
+  It keeps its branch or jump, but is never left, unless the profile has counts for its branch.
 - A block ran if a count leads to it or from it. A function's entry ran if any of its blocks did,
-  even if the profile missed the calls. If a block with no branch ran, so did the one it leads to.
+  even if the profile missed the calls. If a block with no branch ran, so did the one it leads to,
+  unless it's a dead end.
 - Counts needn't add up, since a profile may be sampled. But one function's counts together can't
   be more than 2^63 - 1.
-- A block with no branch is taken to have been left as often as it was reached, even if it calls a
-  function that halts. A loop with no branch is taken to be gone round once for each arrival.
+- A block with no branch that isn't a dead end is taken to have been left as often as it was
+  reached, even if it calls a function that sometimes halts. A loop with no branch is taken to be
+  gone round once for each arrival.
 - A profile is refused if it names a function, a block or a condition that the program doesn't
   have, or lists one twice.
 - A block's label and instructions are copied as they are, with the comments and line endings among

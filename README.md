@@ -20,7 +20,7 @@ and returns aren't counted. *Hot bytes* is the size of the code that isn't in th
 
 It exits with 1 for a mistake in the program or the profile, with 2 for a wrong command line or a
 file that can't be read as UTF-8, and with 3 if it couldn't write. A million blocks (50 MB) take
-about 0.6 s and 330 MB.
+about a second and 360 MB.
 
 ## Programs
 The machine has 16 registers of signed 64-bit numbers, r0 to r15. Each instruction takes 4 bytes,
@@ -73,10 +73,11 @@ The tool reads text into blocks and counts, chooses a layout for each function, 
 - A function's count of taken jumps doesn't rise.
 - Its row has its name, and the taken jumps and hot bytes of the function as it was read and of the
   layout that's passed on to be written.
-- If the profile has the exact counts of some calls that each got to their `ret` or `halt`, the row
-  has the very jumps that those calls take, before and after, and the cold area has just the blocks
-  that they never visit. For any other profile, how often a block with no branch was left is an
-  estimate, which is only tested, and the row's jumps rest on it.
+- Say that the profile has the exact counts of some calls, each of which got to a `ret`, a `halt` or
+  a call of a function that was found never to return. Then the row has the very jumps that those
+  calls take, before and after, and the cold area has just the blocks that they never visit. For any
+  other profile, how often a block with no branch was left is an estimate, which is only tested, and
+  the row's jumps rest on it.
 
 **Proved of the text,** in parts that aren't joined up:
 - In a program that's accepted, no two blocks of a function have the same label, each branch and
@@ -95,6 +96,8 @@ Indexes and sums that aren't proved safe are checked at run time.
 **Only tested:**
 - That the blocks, their instruction counts and the profile's counts are the ones in the text, that
   a valid file is accepted, and that any other mistake is refused, at the right line.
+- Finding the functions that never return. A mistake there could spoil the counts, but not what the
+  program does.
 - Putting the functions' parts together into a file, and that this text means what the layouts do.
 - The report's table, with its totals and percentages.
 - That the chains save any jumps. They're compared with a plain version, and so are the estimates.

@@ -5,7 +5,7 @@ import ./layout { Layout, Placed }
 import ./machine { Ending, Exit, instruction_bytes }
 import ./profile { Count }
 import ./program { Function }
-import ./runs { Visit, times_held, visits_to }
+import ./runs { Visit }
 import ./traffic { Traffic, describes, tallies }
 
 // A count that fits in a Count can pass through many jumps, so their total needs more bits.

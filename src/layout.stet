@@ -49,7 +49,7 @@ pub spec fn Layout.jumps_during(self, visits: [Visit]) -> Int {
 }
 
 pub spec fn Placed.jumps_during(self, visits: [Visit]) -> Int {
-  visits.count(visit => visit.block == @block and @ending.jumps(visit.registers))
+  visits.count(visit => visit.block == @block and visit.jumps_by(@ending))
 }
 
 // Each instruction in the hot area takes 4 bytes, and that includes the branches and jumps.

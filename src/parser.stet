@@ -1,7 +1,8 @@
 // Reads a program's text, in the format that README.md describes.
 import scan { ParseError }
+import ./dead_ends
 import ./machine { BlockId, Comparison, Condition, Ending, Register }
-import ./program { Block, Function, Program }
+import ./program { Block, Call, Function, Program }
 import ./source { Reader, Word }
 
 // The instructions that don't name a block. None of them can take a block's address, which is what
@@ -27,6 +28,7 @@ type Draft {
   hot_count: Size = 0,
   labels: Map<Str, BlockId> = Map(),
   targets: List<Word> = [],
+  calls: List<Call> = [],
 }
 
 // The labels and the blocks name each other.
@@ -77,7 +79,9 @@ pub fn parse(text: Str) -> Program fails ParseError {
 
   var functions = List<Function>()
   for draft in take drafts { functions.push(draft.link(reader)) }
-  Program { functions, names }
+  var program = Program { functions, names }
+  dead_ends.mark(edit program)
+  program
 }
 
 // Reads the blocks under a `fn` line. Returns the `fn` or `cold` that follows them, if there is
@@ -96,7 +100,9 @@ fn Draft.read_blocks(edit self, edit reader: Reader, take text: Str, name: Word)
       block = OpenBlock { label, text_end: reader.end_line() }
     } else if word is some(mnemonic) and mnemonic.text != "fn" and mnemonic.text != "cold" {
       edit open = block else fail reader.error(mnemonic.at, "a block has to begin with a label")
-      open.read_instruction(edit reader, mnemonic, edit @targets)
+      if open.read_instruction(edit reader, mnemonic, edit @targets) is some(callee) {
+        @calls.push(Call { block: @blocks.size, callee })
+      }
     } else {
       last = block else fail reader.error(name.at, "`{name.text}` has no blocks")
       if last.ending.can_fall() {
@@ -124,6 +130,7 @@ fn Draft.add(edit self, block: OpenBlock, reader: Reader, text: Str) {
     text: text[label.at..block.text_end],
     instruction_count: block.instruction_count,
     ending: block.ending,
+    has_ret: block.has_ret,
   })
 }
 
@@ -132,7 +139,7 @@ fn Draft.link(take self, reader: Reader) -> Function {
   proved require @is_labeled() and @is_closed()
   claim if succeeds { result.is_well_formed() }
 
-  Draft { name, blocks: unlinked, hot_count, labels, targets } = take self
+  Draft { name, blocks: unlinked, hot_count, labels, targets, calls } = take self
   ids = targets.map(target => {
     labels.get(target.text)
       else fail reader.error(target.at, "`{name}` has no block called `{target.text}`")
@@ -150,18 +157,25 @@ fn Draft.link(take self, reader: Reader) -> Function {
     }
   }
 
-  Function { name, blocks, hot_count, labels }
+  Function { name, blocks, hot_count, labels, calls }
 }
 
 // The block that's being read.
-type OpenBlock { label: Word, text_end: Size, instruction_count: Size = 0, ending: Ending = :fall }
+type OpenBlock {
+  label: Word,
+  text_end: Size,
+  instruction_count: Size = 0,
+  ending: Ending = :fall,
+  has_ret: Bool = false,
+}
 
+// Returns the function that the instruction calls, if it's a call.
 fn OpenBlock.read_instruction(
   edit self,
   edit reader: Reader,
   mnemonic: Word,
   edit targets: List<Word>,
-) {
+) -> Str? {
   if mnemonic.text == "jmp" and @ending.can_fall() {
     target = read_target(edit reader, edit targets)
     @ending = match @ending {
@@ -171,10 +185,12 @@ fn OpenBlock.read_instruction(
   } else if @ending is not :fall {
     fail reader.error(mnemonic.at, "the block has ended, so a label has to come next")
   } else if operands_of(mnemonic.text) is some(operands) {
-    read_operands(edit reader, operands)
+    callee = read_operands(edit reader, operands)
     @text_end = reader.end_line()
     @instruction_count += 1
     if mnemonic.text is "ret" | "halt" { @ending = :stop }
+    @has_ret = mnemonic.text == "ret"
+    return callee
   } else if Condition.from_name(mnemonic.text) is some(condition) {
     left = read_register(edit reader)
     reader.comma()
@@ -184,6 +200,8 @@ fn OpenBlock.read_instruction(
   } else {
     fail reader.error(mnemonic.at, "there's no instruction called `{mnemonic.text}`")
   }
+
+  none
 }
 
 // Reads the label that ends a line, and returns its position in `targets`.
@@ -193,7 +211,8 @@ fn read_target(edit reader: Reader, edit targets: List<Word>) -> Size {
   targets.size - 1
 }
 
-fn read_operands(edit reader: Reader, operands: Operands) {
+// Returns the function that the operands name, if they name one.
+fn read_operands(edit reader: Reader, operands: Operands) -> Str? {
   registers = match operands {
     :nothing | :function => 0
     :one | :one_and_number => 1
@@ -206,11 +225,12 @@ fn read_operands(edit reader: Reader, operands: Operands) {
     _ = read_register(edit reader)
   }
 
-  if operands is :function { _ = reader.word("a function's name") }
   if operands is :one_and_number | :two_and_number {
     reader.comma()
     _ = reader.number()
   }
+
+  if operands is :function { reader.word("a function's name").text } else { none }
 }
 
 fn read_register(edit reader: Reader) -> Register {

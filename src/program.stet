@@ -3,11 +3,25 @@ import ./machine { BlockId, Ending, Exit }
 
 // `text` is the label and the instructions before the ending, exactly as they were written.
 // `instruction_count` doesn't include the ending either.
-pub data Block { label: Str, text: Str, instruction_count: Size, ending: Ending }
+pub data Block {
+  label: Str,
+  text: Str,
+  instruction_count: Size,
+  ending: Ending,
+  has_ret: Bool,
+  is_dead_end: Bool = false,  // It calls a function that can't return, so never gets to its ending.
+}
+
+pub data Call { block: BlockId, callee: Str }
 
 // The blocks are in their written order, and the first `hot_count` of them are in the hot area.
-pub data Function { name: Str, blocks: List<Block>, hot_count: Size, labels: Map<Str, BlockId> }
-  where 0 < blocks.size and hot_count <= blocks.size
+pub data Function {
+  name: Str,
+  blocks: List<Block>,
+  hot_count: Size,
+  labels: Map<Str, BlockId>,
+  calls: List<Call>,
+} where 0 < blocks.size and hot_count <= blocks.size
 
 pub data Program { functions: List<Function>, names: Map<Str, Size> }
 
@@ -25,6 +39,16 @@ pub fn Function.exit(self, id: BlockId) -> Exit {
   claim @leads(id) == result
 
   @blocks[id].ending.exit(@next(id)) else panic("the parser refuses a block that can run off")
+}
+
+// Returns the block that always runs after this one, if there is one and no branch chooses it.
+pub fn Function.onward(self, id: BlockId) -> BlockId? {
+  block = try @blocks.get(id)
+  if not block.is_dead_end and block.ending.exit(@next(id)) is some(:go(target)) {
+    target
+  } else {
+    none
+  }
 }
 
 // Each label names just one block, and every block stops or leads to blocks of this function.

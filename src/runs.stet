@@ -1,14 +1,15 @@
 // What it means for a function to run, and for a profile to count that. Only claims use this.
-import ./machine { BlockId, Comparison, Registers, Step }
+import ./machine { BlockId, Comparison, Ending, Registers, Step }
 import ./profile { Outcomes, Profile }
 import ./program { Function }
 
 // One pass through a block, with the registers as they are when it gets to its ending.
-pub data Visit { block: BlockId, registers: Registers }
+// A visit that's cut short makes a call that doesn't come back, and so never gets there.
+pub data Visit { block: BlockId, registers: Registers, is_cut_short: Bool = false }
 
 pub spec fn Visit.step(self, function: Function) -> Step {
   if function.blocks.get(@block) is some(block) {
-    block.ending.step(function.next(@block), @registers)
+    if @is_cut_short { :stops } else { block.ending.step(function.next(@block), @registers) }
   } else {
     :runs_off
   }
@@ -16,20 +17,30 @@ pub spec fn Visit.step(self, function: Function) -> Step {
 
 // Whether the visit ends with a taken jump, in the function as it was read.
 pub spec fn Visit.jumps(self, function: Function) -> Bool {
-  function.blocks.get(@block) is some(block) and block.ending.jumps(@registers)
+  function.blocks.get(@block) is some(block) and @jumps_by(block.ending)
+}
+
+pub spec fn Visit.jumps_by(self, ending: Ending) -> Bool {
+  not @is_cut_short and ending.jumps(@registers)
 }
 
 pub spec fn visits_to(visits: [Visit], id: Int) -> Int { visits.count(visit => visit.block == id) }
 
+// How many of the visits to this block get to its ending.
+pub spec fn endings_of(visits: [Visit], id: Int) -> Int {
+  visits.count(visit => visit.block == id and not visit.is_cut_short)
+}
+
 // The visits are those of some calls of the function, one after another, each of which gets from
-// the entry to a `ret` or a `halt`.
+// the entry to a `ret`, a `halt` or a dead end. Only a dead end cuts a visit short.
 pub spec fn are_whole_calls(visits: [Visit], function: Function) -> Bool {
   (visits.is_empty() or visits[0].block == 0) and every at, visit in visits {
-    match visit.step(function) {
-      :stops => at + 1 == visits.size or visits[at + 1].block == 0
-      :goes_to(target) => at + 1 < visits.size and visits[at + 1].block == target
-      :runs_off => false
-    }
+    function.blocks.get(visit.block)?.is_dead_end == visit.is_cut_short
+      and match visit.step(function) {
+        :stops => at + 1 == visits.size or visits[at + 1].block == 0
+        :goes_to(target) => at + 1 < visits.size and visits[at + 1].block == target
+        :runs_off => false
+      }
   }
 }
 
@@ -42,11 +53,13 @@ pub spec fn gave(visits: [Visit], function: Function, profile: Profile) -> Bool 
       if function.leads(id) is some(:fork(comparison, _, _)) {
         outcomes = listed else Outcomes { held: 0, failed: 0 }
         outcomes.held == times_held(visits, id, comparison)
-          and outcomes.held + outcomes.failed == visits_to(visits, id)
+          and outcomes.held + outcomes.failed == endings_of(visits, id)
       }
     }
 }
 
 pub spec fn times_held(visits: [Visit], id: Int, comparison: Comparison) -> Int {
-  visits.count(visit => visit.block == id and comparison.holds(visit.registers))
+  visits.count(
+    visit => visit.block == id and not visit.is_cut_short and comparison.holds(visit.registers)
+  )
 }

@@ -26,3 +26,12 @@ test "a profile fits the calls that it counts, and no others" {
     claim gave(visits, program.functions[0], profile) == fits
   }
 }
+
+test "a profile fits a call that's cut short at a dead end, and none that goes past one" {
+  program = parser.parse("fn f\na:\n  call die\nb:\n  ret\nfn die\na:\n  halt")
+  profile = profiles.parse("fn f 1", program)[0]
+  cut_short: List<Visit> = [Visit { ..visit(0, 0), is_cut_short: true }]
+  past: List<Visit> = [visit(0, 0), visit(1, 0)]
+  claim gave(cut_short, program.functions[0], profile)
+  claim not gave(past, program.functions[0], profile)
+}

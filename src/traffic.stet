@@ -6,11 +6,11 @@ import ./flow
 import ./machine { BlockId, Exit }
 import ./profile { Count, Outcomes, Profile }
 import ./program { Function }
-import ./runs { Visit, gave, times_held, visits_to }
+import ./runs { Visit, endings_of, gave, times_held, visits_to }
 
 // `exits` is how often control went from this block to another, or to itself. `held` is how many of
 // those times its branch's condition, as it was written, held. A block can have run and have no
-// exits, if it stops or if the profile leaves out its branch.
+// exits, if it stops, if it's a dead end or if the profile leaves out its branch.
 pub data Traffic { exit: Exit, has_run: Bool, exits: Count, held: Count } where held <= exits
 
 // Each item has the exit of the block at its position, and no block has run unless the entry has.
@@ -35,19 +35,23 @@ pub spec fn explains(marks: [Bool], function: Function, profile: Profile) -> Boo
   marks.size == function.blocks.size
     and marks.size == profile.branches.size
     and (marks[0] or (profile.calls == 0 and not marks.has(true)))
+    and follows_jumps(marks, function)
     and every id in 0..marks.size {
-      explains_exit(marks, id, function.leads(id), profile.branches[id])
+      explains_branch(marks, id, function.leads(id), profile.branches[id])
     }
 }
 
-spec fn explains_exit(marks: [Bool], id: Int, exit: Exit?, listed: Outcomes?) -> Bool {
+spec fn follows_jumps(marks: [Bool], function: Function) -> Bool {
+  marks.size == function.blocks.size and every id in 0..marks.size {
+    if marks[id] and function.onward(id) is some(target) { marks.get(target) == true }
+  }
+}
+
+spec fn explains_branch(marks: [Bool], id: Int, exit: Exit?, listed: Outcomes?) -> Bool {
   is_marked = marks.get(id) == true
-  match (exit, listed) {
-    (some(:go(target)), _) => not is_marked or marks.get(target) == true
-    (some(:fork(_, if_held, if_not)), some(outcomes)) => (outcomes.held == 0
-        or (is_marked and marks.get(if_held) == true))
+  if exit is some(:fork(_, if_held, if_not)) and listed is some(outcomes) {
+    (outcomes.held == 0 or (is_marked and marks.get(if_held) == true))
       and (outcomes.failed == 0 or (is_marked and marks.get(if_not) == true))
-    else => true
   }
 }
 
@@ -65,7 +69,7 @@ pub spec fn stays_in_what_ran(traffic: [Traffic]) -> Bool {
   every block in traffic {
     (block.has_run or block.exits == 0) and match block.exit {
       :stop => true
-      :go(target) => not block.has_run or has_run(traffic, target)
+      :go(target) => block.exits == 0 or has_run(traffic, target)
       :fork(_, if_held, if_not) => (block.held == 0 or has_run(traffic, if_held))
         and (block.held == block.exits or has_run(traffic, if_not))
     }
@@ -80,7 +84,7 @@ spec fn has_run(traffic: [Traffic], id: BlockId) -> Bool {
 pub spec fn tallies(traffic: [Traffic], visits: [Visit]) -> Bool {
   every id, block in traffic {
     block.has_run == (visits_to(visits, id) > 0)
-      and (block.exit is :stop or block.exits == visits_to(visits, id))
+      and (block.exit is :stop or block.exits == endings_of(visits, id))
       and if block.exit is :fork(comparison, _, _) {
         block.held == times_held(visits, id, comparison)
       }
@@ -101,7 +105,7 @@ pub fn of(function: Function, profile: Profile) -> List<Traffic> {
   var traffic = as_counted(function, profile)
 
   // A sampled profile can miss the calls, but nothing runs unless the entry did.
-  if traffic.any(block => block.has_run) { mark_from_entry(edit traffic) }
+  if traffic.any(block => block.has_run) { mark_from_entry(edit traffic, function) }
 
   traffic
 }
@@ -113,6 +117,10 @@ fn as_counted(function: Function, profile: Profile) -> List<Traffic> {
   claim stays_in_what_ran(result)
   claim has_listed_counts(result, profile)
   claim every id, block in result { function.leads(id) == block.exit }
+  claim every id, block in result {
+    if block.has_run and function.onward(id) is some(target) { has_run(result, target) }
+  }
+
   claim every marks: List<Bool> {
     if explains(marks, function, profile) {
       every id, block in result { marks[id] or not block.has_run }
@@ -127,7 +135,7 @@ fn as_counted(function: Function, profile: Profile) -> List<Traffic> {
   List.filled_by(function.blocks.size, id => {
     exit = function.exit(id)
     (exits, held) = match (exit, profile.branches[id]) {
-      (:go(_), _) => (arrivals[id], 0)
+      (:go(_), _) if not function.blocks[id].is_dead_end => (arrivals[id], 0)
       (:fork(_, _, _), some(outcomes)) => (outcomes.held + outcomes.failed, outcomes.held)
       else => (0, 0)
     }
@@ -137,17 +145,18 @@ fn as_counted(function: Function, profile: Profile) -> List<Traffic> {
 }
 
 // Marks the entry as having run, and each block that it can only go on to.
-fn mark_from_entry(edit traffic: [Traffic]) {
+fn mark_from_entry(edit traffic: [Traffic], function: Function) {
+  proved require traffic.size == function.blocks.size
   claim traffic.size > 0 and traffic[0].has_run
   claim if (old traffic)[0].has_run { traffic == old traffic }
   claim every id, block in old traffic {
     traffic[id] == block
       or (traffic[id] == Traffic { ..block, has_run: true }
-        and if block.exit is :go(target) { has_run(traffic, target) })
+        and if function.onward(id) is some(target) { has_run(traffic, target) })
   }
 
   claim every marks: List<Bool> {
-    if follows_jumps(marks, old traffic) and marks[0] {
+    if follows_jumps(marks, function) and marks[0] {
       every id, block in traffic { marks[id] or block == (old traffic)[id] }
     }
   }
@@ -158,24 +167,18 @@ fn mark_from_entry(edit traffic: [Traffic]) {
     invariant every id, block in old traffic {
       traffic[id] == block
         or (traffic[id] == Traffic { ..block, has_run: true }
-          and if block.exit is :go(target) { target == at or has_run(traffic, target) })
+          and if function.onward(id) is some(target) { target == at or has_run(traffic, target) })
     }
 
     invariant every marks: List<Bool> {
-      if follows_jumps(marks, old traffic) and marks[0] {
+      if follows_jumps(marks, function) and marks[0] {
         marks.get(at) == true
           and every id, block in traffic { marks[id] or block == (old traffic)[id] }
       }
     }
 
     traffic[at].has_run = true
-    if traffic[at].exit is :go(target) { at = target }
-  }
-}
-
-spec fn follows_jumps(marks: [Bool], traffic: [Traffic]) -> Bool {
-  marks.size > 0 and marks.size == traffic.size and every id, block in traffic {
-    if marks[id] and block.exit is :go(target) { marks.get(target) == true }
+    if function.onward(at) is some(target) { at = target }
   }
 }
 
@@ -188,9 +191,7 @@ fn count_arrivals(function: Function, profile: Profile) -> List<Count> {
   }
 
   claim every id in 0..result.size {
-    if function.leads(id) is some(:go(target)) {
-      target < result.size and result[id] <= result[target]
-    }
+    if function.onward(id) is some(target) { target < result.size and result[id] <= result[target] }
   }
 
   claim every marks: List<Bool> {
@@ -206,10 +207,10 @@ fn count_arrivals(function: Function, profile: Profile) -> List<Count> {
   }
 
   size = function.blocks.size
-  var arrivals = List<Count>.filled(size, 0), onward = List<BlockId?>.filled(size, none)
+  var arrivals = List<Count>.filled(size, 0)
   arrivals[0] = profile.calls
   for at in 0..size {
-    invariant arrivals.size == size and onward.size == size and arrivals[0] >= profile.calls
+    invariant arrivals.size == size and arrivals[0] >= profile.calls
     invariant every id in 0..at {
       has_branch_counts(arrivals, function.leads(id), profile.branches[id])
     }
@@ -227,13 +228,9 @@ fn count_arrivals(function: Function, profile: Profile) -> List<Count> {
     }
 
     spec earlier = arrivals
-    match function.exit(at) {
-      :stop => {}
-      :go(target) => onward[at] = target
-      :fork(_, if_held, if_not) => if profile.branches[at] is some(outcomes) {
-        arrivals[if_held] += outcomes.held
-        arrivals[if_not] += outcomes.failed
-      }
+    if function.exit(at) is :fork(_, if_held, if_not) and profile.branches[at] is some(outcomes) {
+      arrivals[if_held] += outcomes.held
+      arrivals[if_not] += outcomes.failed
     }
 
     prove every visits: List<Visit> {
@@ -245,6 +242,7 @@ fn count_arrivals(function: Function, profile: Profile) -> List<Count> {
     }
   }
 
+  onward = List.filled_by(size, id => function.onward(id))
   prove every visits: List<Visit> {
     if gave(visits, function, profile) { flow.balances(visits, arrivals, onward) }
   } by {

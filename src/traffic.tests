@@ -28,6 +28,13 @@ test "counts that don't add up are taken as they are" {
   expect exits(code, "fn f 0/b: beq 0 4") == [0, 4, 0, none]
 }
 
+test "no count passes a call that can't return, unless the profile lists it" {
+  die = "c:/ret/fn die/a:/halt"
+  expect exits("a:/b:/call die/{die}", "fn f 5") == [5, 0, none]
+  expect exits("a:/call die/b:/beq r1, r2, a/{die}", "fn f 5") == [0, none, none]
+  expect exits("a:/b:/call die/beq r1, r2, a/{die}", "fn f 5/b: beq 0 2") == [5, 2, 0]
+}
+
 test "the counts are those of a real run" (seed: u32) {
   sample = samples.sample(seed)
   program = parser.parse(sample.text)
@@ -61,6 +68,7 @@ fn plain_traffic(function: Function, profile: Profile) -> List<(Bool, Int)> {
       _ = passed.add(id)
       if count > 0 or (position == 0 and was_called) { traffic[id].0 = true }
       :go(target) = function.exit(id) else break
+      if function.blocks[id].is_dead_end { break }
       traffic[id].1 += count
       id = target
     }

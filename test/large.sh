@@ -1,5 +1,5 @@
 #!/bin/sh
-# Lays out a million blocks in each of three shapes, and checks totals that were worked out by hand.
+# Lays out a million blocks in each of four shapes, and checks totals that were worked out by hand.
 # A step that took quadratic time would never finish. It runs in an empty folder.
 set -eu
 
@@ -49,3 +49,15 @@ awk -v blocks="$blocks" 'BEGIN {
 }' > jumps.s
 echo "fn f 7" > jumps.profile
 check jumps $((7 * (blocks + 1))) 0 $((4 * (blocks + 2))) 4
+
+# Two chains of calls. Only the last function of each shows whether the others can return.
+n=$((blocks / 4))
+awk -v n="$n" 'BEGIN {
+  for (i = 0; i < n; i++) {
+    print "fn ret" i "\na:\n  call ret" i + 1 "\n  jmp b\nb:\n  ret"
+    print "fn halt" i "\na:\n  call halt" i + 1 "\n  jmp b\nb:\n  ret"
+    print "fn ret" i, 3 "\nfn halt" i, 5 > "calls.profile"
+  }
+  print "fn ret" n "\na:\n  ret\nfn halt" n "\na:\n  halt"
+}' > calls.s
+check calls $((3 * n)) 0 $((24 * n + 8)) $((16 * n))

@@ -66,7 +66,7 @@ proof fn branch_adds(visits: [Visit], function: Function, at: BlockId, id: Int) 
       + if function.leads(at) is some(:fork(comparison, if_held, if_not)) {
         held = times_held(visits, at, comparison)
         (if id == if_held { held } else { 0 })
-          + if id == if_not { visits_to(visits, at) - held } else { 0 }
+          + if id == if_not { endings_of(visits, at) - held } else { 0 }
       } else {
         0
       }
@@ -85,8 +85,7 @@ proof fn only_jumps_are_left(
   require arrivals.size == function.blocks.size, onward.size == function.blocks.size
   require has_branches_up_to(arrivals, visits, function, profile.calls, function.blocks.size)
   require every id, next in onward {
-    function.leads(id) is some(exit)
-      and if exit is :go(target) { next == target } else { next is none }
+    function.leads(id) is not none and next == function.onward(id)
   }
 
   claim flow.balances(visits, arrivals, onward)
@@ -110,8 +109,7 @@ proof fn each_visit_has_a_source(
     0 <= end <= visits.size,
     onward.size == function.blocks.size
   require every each, next in onward {
-    function.leads(each) is some(exit)
-      and if exit is :go(target) { next == target } else { next is none }
+    function.leads(each) is not none and next == function.onward(each)
   }
 
   decreases end

@@ -1,0 +1,81 @@
+import ./emulator
+import ./parser
+import ./samples
+
+// Returns the labels of the dead ends. A `/` stands for a line break.
+fn dead_ends(lines: Str) -> List<Text> {
+  text = lines.replace("/", "\n")
+  program = parser.parse(text)
+  var labels = List<Text>()
+  for function in program.functions {
+    for block in function.blocks {
+      if block.is_dead_end { labels.push(block.label) }
+    }
+  }
+
+  labels
+}
+
+test "a function can't return if it only halts or loops, or has no way to its ret" {
+  body = each("halt", "jmp b", "jmp b/c:/ret", "beq r1, r2, b/c:/halt")
+  expect dead_ends("fn f/a:/call g/ret/fn g/b:/{body}") == ["a"]
+  expect dead_ends("fn f/a:/call g/ret/fn g/b:/call h/ret/fn h/c:/halt") == ["a", "b"]
+  expect dead_ends("fn f/a:/call g/ret/fn g/b:/call f/ret") == ["a", "b"]
+}
+
+test "a function can return if any way through it does, or if it's in another file" {
+  other_way = each("halt", "call elsewhere/ret", "call f/call g/ret")
+  expect dead_ends("fn f/a:/call g/ret/fn g/b:/beq r1, r2, d/c:/{other_way}/d:/ret").is_empty()
+  expect dead_ends("fn f/a:/call g/ret/fn g/b:/call elsewhere/ret").is_empty()
+}
+
+// Follows the function's lines from its first, and goes past only the calls that are known to
+// return.
+fn gets_to_ret(lines: [emulator.Line], function: Str, returning: Set<Text>) -> Bool {
+  var seen = Set<Int>(), left = List<Int>()
+  left.push(lines.find_where(line => line.function == function) else panic("it has a label"))
+  while left.pop() is some(at) {
+    if seen.has(at) { continue }
+    _ = seen.add(at)
+    line = lines[at]
+    if line.names_a_block() {
+      target = lines.find_where(other => {
+        other.function == function and other.label == line.words[line.words.size - 1]
+      })
+
+      left.push(target else panic("the label is defined"))
+    }
+
+    match line.words.first() else "" {
+      "ret" => return true
+      "halt" | "jmp" => {}
+      "call" => if returning.has(line.words[1]) { left.push(at + 1) }
+      else => left.push(at + 1)
+    }
+  }
+
+  false
+}
+
+test "the dead ends are those that a plain search of the text finds" (seed: u32) {
+  text = samples.sample(seed).text
+  program = parser.parse(text)
+  lines = emulator.lines_of(text)
+  var returning = Set<Text>()
+  for _ in program.functions {
+    for function in program.functions {
+      if gets_to_ret(lines, function.name, returning) { _ = returning.add(function.name) }
+    }
+  }
+
+  last_calls = lines.filter(line => {
+    line.words.first() == "call" and not returning.has(line.words[1])
+  })
+
+  for function in program.functions {
+    for block in function.blocks {
+      expect block.is_dead_end
+        == last_calls.any(line => line.function == function.name and line.label == block.label)
+    }
+  }
+}
