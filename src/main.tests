@@ -57,3 +57,17 @@ test "a file that can't be read or written is named" with scenarios {
 test "whatever fails, the output is the old file or the whole new one" with scenarios {
   with_tool(() => check_all_or_nothing("in.s counts -o out.s"))
 }
+
+test "a file whose lines end in a lone CR is refused, and isn't taken for one comment"
+    with scenarios {
+  with_tool(() => {
+    message = "a CR has to be followed by an LF\n"
+    write_file("cr.s", "; f\rfn f\ra:\r  ret\r")
+    write_file("cr", "; f\rfn f 1\r")
+    expect run_command("cr.s cr -o out.s")
+      == CommandResult { exit_code: 1, stderr: "hotpath: cr.s:1:4: {message}" }
+    expect run_command("in.s cr -o out.s")
+      == CommandResult { exit_code: 1, stderr: "hotpath: cr:1:4: {message}" }
+    expect read_file("out.s") == "old"
+  })
+}
