@@ -132,3 +132,13 @@ test "a mistake on any line of a program is refused at that line" (seed: u32) {
     expect parse(damaged) fails error and error.line == line.index + 1
   }
 }
+
+test "no line of a program can hide behind a CR" (seed: u32) {
+  text = samples.sample(seed).text
+  var rng = random.new(seed)
+  lines = emulator.lines_of(text)
+  for _ in 0..10 {
+    index = lines[rng.below(lines.size)].index
+    expect parse(samples.behind_a_cr(edit rng, text, index)) fails error and error.line == index + 1
+  }
+}

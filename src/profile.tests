@@ -1,3 +1,4 @@
+import random
 import ./parser
 import ./samples
 
@@ -82,5 +83,16 @@ test "a mistake on any line of a profile is refused at that line" (seed: u32) {
       damaged = samples.with_line(counts, index, mistake)
       expect parse(damaged, program) fails error and error.line == index + 1
     }
+  }
+}
+
+test "no line of a profile can hide behind a CR" (seed: u32) {
+  given = samples.sample(seed)
+  program = parser.parse(given.text)
+  counts = given.run.profile()
+  var rng = random.new(seed)
+  for index, _ in counts.lines() {
+    damaged = samples.behind_a_cr(edit rng, counts, index)
+    expect parse(damaged, program) fails error and error.line == index + 1
   }
 }

@@ -46,6 +46,12 @@ pub fn with_line(text: Str, index: Size, line: Str) -> Text {
   lines.join("\n")
 }
 
+// Puts a blank line or a comment in front of a line, and ends that with a CR but no LF.
+pub fn behind_a_cr(edit rng: random.Rng, text: Str, index: Size) -> Text {
+  before = ["\r", " \r\r", ";\r", "  ; a note\r", "; a\r; b\r"][rng.below(5)]
+  with_line(text, index, "{before}{text.split('\n').list()[index]}")
+}
+
 // Any of these can name a block or a function, though most look like something else.
 const names: List<Text> = [
   "b1", "b10", "B1", "fn", "cold", "jmp", "beq", "ret", "r1", "0", ".L$2", "_", "a_long.name",
