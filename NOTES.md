@@ -44,5 +44,6 @@
   have, or lists one twice.
 - A block's label and instructions are copied as they are, with the comments and line endings among
   them. Branches and jumps are written anew, and their comments and all other comments are dropped.
+- Lines end in LF or CR LF. A CR with more text after it on its line is refused, even in a comment.
 - The output can't be one of the inputs.
 - In the report, `=` means no change, and `new` means a rise from 0.

@@ -50,6 +50,10 @@ test "lines may end in CR LF, and a program may be empty" {
   expect parse(each("", "; nothing\n\n", "cold")).functions.is_empty()
 }
 
+test "a spare CR at the end of a line hides nothing, and is accepted" {
+  expect parse("fn f\r\r\na: ; x\r \r\n  ret ; y\r").functions[0].blocks[0].instruction_count == 1
+}
+
 test "a byte-order mark is ignored" {
   expect parse("\u{feff}fn f\na:\n  ret").functions[0].blocks[0].text == "a:\n  ret"
 }

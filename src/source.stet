@@ -2,7 +2,9 @@
 import scan
 
 const byte_order_mark = "\u{feff}"
-const blanks = ascii_set(" \t\r")
+const blanks = ascii_set(" \t")
+const blanks_and_cr = ascii_set(" \t\r")
+const line_breaks = ascii_set("\r\n")
 const word_bytes = ascii_set_where(c => c is 'a'..='z' | 'A'..='Z' | '0'..='9' | '_' | '.' | '$')
 const digits = ascii_set("0123456789")
 
@@ -69,7 +71,16 @@ pub fn Reader.comma(edit self) {
   if not @scanner.eat(",") { fail @scanner.error("expected a comma") }
 }
 
+// Also passes over the CR of a CR LF. An editor may show any other CR as a line break, so what
+// follows one mustn't be taken for more of the same line.
 fn Reader.skip_comment(edit self) {
   @scanner.skip_while(blanks)
-  if @scanner.peek_byte() == ';' { _ = @scanner.eat_until('\n') }
+  if @scanner.peek_byte() == ';' { _ = @scanner.eat_until_one_of(line_breaks) }
+  if @scanner.peek_byte() == '\r' {
+    at = @scanner.offset()
+    @scanner.skip_while(blanks_and_cr)
+    if @scanner.peek_byte() is some(next) and next != '\n' {
+      fail @error(at, "a CR has to be followed by an LF")
+    }
+  }
 }
