@@ -34,6 +34,11 @@ expect_text new.s 'blt r2, r0, negative'
 expect_exit 0 "$PROGRAM" new.s "$examples/sum.profile" -o newer.s
 diff new.s newer.s
 
+# If the program goes to standard output, the report mustn't.
+expect_exit 0 "$PROGRAM" "$examples/sum.s" "$examples/sum.profile" -o /dev/stdout
+diff new.s out
+diff expected err
+
 expect_exit 1 "$PROGRAM" new.s new.s -o newer.s
 expect_text err 'new.s:1:8: expected a number'
 
