@@ -35,9 +35,27 @@ expect_exit 0 "$PROGRAM" new.s "$examples/sum.profile" -o newer.s
 diff new.s newer.s
 
 # If the program goes to standard output, the report mustn't.
-expect_exit 0 "$PROGRAM" "$examples/sum.s" "$examples/sum.profile" -o /dev/stdout
-diff new.s out
-diff expected err
+ln -s /dev/stdout stdout-link
+for output in /dev/stdout /dev/fd/1 stdout-link out ./out; do
+  expect_exit 0 "$PROGRAM" "$examples/sum.s" "$examples/sum.profile" -o "$output"
+  diff new.s out
+  diff expected err
+done
+
+for output in /dev/stdout /dev/fd/1 stdout-link; do
+  "$PROGRAM" "$examples/sum.s" "$examples/sum.profile" -o "$output" 2> err | cat > out
+  diff new.s out
+  diff expected err
+done
+
+# Any other output leaves the report where it was, as does throwing both away.
+for output in other.s /dev/null /dev/stderr; do
+  expect_exit 0 "$PROGRAM" "$examples/sum.s" "$examples/sum.profile" -o "$output"
+  diff expected out
+done
+
+"$PROGRAM" "$examples/sum.s" "$examples/sum.profile" -o /dev/null > /dev/null 2> err
+diff /dev/null err
 
 expect_exit 1 "$PROGRAM" new.s new.s -o newer.s
 expect_text err 'new.s:1:8: expected a number'
