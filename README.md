@@ -15,6 +15,8 @@ That writes the new program to tmp/sum.s, and prints the costs before and after:
     note                0      0       =          8      8        =
     (total)          3938   1002  -74.6%         88     64   -27.3%
 
+With `-o /dev/stdout`, the program goes to standard output and the report to standard error.
+
 *Taken jumps* are the `jmp`s, and the branches whose conditions held, in the profiled runs. Calls
 and returns aren't counted. *Hot bytes* is the size of the code that isn't in the cold area.
 

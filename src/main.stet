@@ -2,6 +2,7 @@ import cli
 import io
 import scan
 import system
+import unix { Stderr }
 import ./parser
 import ./printer
 import ./profile
@@ -70,13 +71,30 @@ fn run(options: Options) {
   profiles = profile.parse(profile_text, program) catch e { fail mistake(options.profile, e) }
   rewritten = rewrite.of(program, profiles)
   {
+    shares_stdout = is_standard_output(options.out)
     io.save_or_print(options.out.path(), add => {
       printer.print(program, rewritten.layouts, piece => add(piece))
     })
 
-    io.with_stdout(add => add(report.text(rewritten.rows)))
-  } catch e {
+    comparison = report.text(rewritten.rows)
+    if shares_stdout { write_stderr(comparison) } else { io.with_stdout(add => add(comparison)) }
+  } catch io.Error(e) {
     fail Failure.write_failed("{e}")
+  }
+}
+
+// A terminal or /dev/null doesn't count, since nothing reads a program back from those.
+fn is_standard_output(out: cli.File) -> Bool {
+  file = io.stat(out.path()) else return false
+
+  // Standard output may have been opened by another user, in a folder that's closed to this one.
+  stdout = io.stat("/dev/stdout") catch io.Error { reason: :denied, .. } { none }
+  file.kind != :char_device and stdout is some(other) and file.is_same_file(other)
+}
+
+fn write_stderr(text: Str) {
+  if Stderr.write(text) is :failed(_) {
+    fail Failure.write_failed("the report couldn't be written")
   }
 }
 
