@@ -67,5 +67,8 @@ expect_text err 'would overwrite'
 expect_exit 2 "$PROGRAM" missing "$examples/sum.profile" -o new.s
 expect_text err 'no such file or folder'
 
+ln -s loop loop
+expect_exit 3 "$PROGRAM" new.s "$examples/sum.profile" -o loop
+
 expect_exit 0 "$PROGRAM" --help
 expect_text out usage
