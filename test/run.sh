@@ -67,8 +67,15 @@ expect_text err 'would overwrite'
 expect_exit 2 "$PROGRAM" missing "$examples/sum.profile" -o new.s
 expect_text err 'no such file or folder'
 
+# Whatever is wrong with a path, the exit code says whether it was an input or the output.
 ln -s loop loop
-expect_exit 3 "$PROGRAM" new.s "$examples/sum.profile" -o loop
+mkdir folder
+for bad in loop loop/x "$(printf '%0300d' 0)" folder missing/x new.s/x; do
+  expect_exit 2 "$PROGRAM" "$bad" "$examples/sum.profile" -o newer.s
+  expect_exit 2 "$PROGRAM" new.s "$bad" -o newer.s
+  expect_exit 3 "$PROGRAM" new.s "$examples/sum.profile" -o "$bad"
+  expect_text err "$bad"
+done
 
 expect_exit 0 "$PROGRAM" --help
 expect_text out usage
