@@ -103,15 +103,15 @@ fn mistake(file: cli.File, error: scan.ParseError) -> Failure {
 }
 
 fn read_input(file: cli.File, out: cli.File) -> Text {
-  {
-    if io.is_same_file(file.path(), out.path()) {
-      fail Failure.bad_file("the output would overwrite {file.text()}")
-    }
+  text = io.read_text(file.path()) catch e { fail Failure.bad_file("{e}") }
 
-    io.read_text(file.path())
-  } catch io.Error(e) {
-    fail Failure.bad_file("{e}")
+  // The input has just been read, so if this fails, it's the output that can't be reached.
+  is_output = io.is_same_file(file.path(), out.path()) catch e { fail Failure.write_failed("{e}") }
+  if is_output {
+    fail Failure.bad_file("the output would overwrite {file.text()}")
   }
+
+  text
 }
 
 // Prints the message on standard error, with any control characters escaped, and returns the code.
