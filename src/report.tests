@@ -10,3 +10,13 @@ test "the total can pass 64 bits" {
   expect text([row, row, row]).lines()[4].words().list()
     == ["(total)", "27670116110564327421", "3", "-100.0%", "24", "36", "+50.0%"]
 }
+
+test "one long name doesn't widen every row" {
+  same = Cost { taken_jumps: 1, hot_bytes: 4 }
+  name = "x".repeat(20_000)
+  rows: List<Row> = [
+    Row { name, before: same, after: same },
+    Row { name: "f", before: same, after: same },
+  ]
+  expect text(rows).lines()[2] == "f                   1      1       =          4      4       ="
+}
