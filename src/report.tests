@@ -20,3 +20,20 @@ test "one long name doesn't widen every row" {
   ]
   expect text(rows).lines()[2] == "f                   1      1       =          4      4       ="
 }
+
+test "each row has its whole name and its numbers, and is never much longer than those" (
+  sizes: List<u8>,
+) {
+  names = sizes.map(size => "x".repeat(1 + 4 * Int(size)))
+  before = Cost { taken_jumps: 8, hot_bytes: 4 }
+  after = Cost { taken_jumps: 2, hot_bytes: 8 }
+  report = text(names.map(name => Row { name, before, after }))
+  lines = report.lines()
+  expect lines.size == names.size + 2
+  for position, name in names {
+    line = lines[position + 1]
+    expect line.words().list() == [name[..], "8", "2", "-75.0%", "4", "8", "+100.0%"]
+    expect line.size <= name.size + 140
+    if name.size <= 80 { expect line.size == lines[0].size }
+  }
+}
