@@ -46,4 +46,5 @@
   them. Branches and jumps are written anew, and their comments and all other comments are dropped.
 - Lines end in LF or CR LF. A CR with more text after it on its line is refused, even in a comment.
 - The output can't be one of the inputs.
-- In the report, `=` means no change, and `new` means a rise from 0.
+- In the report, `=` means no change, and `new` means a rise from 0. A name of more than 80
+  characters is shown whole, but its row isn't lined up with the others.

@@ -2,14 +2,12 @@
 import unicode
 import ./cost { Cost }
 
+// A longer name pushes its own row's numbers to the right, and doesn't widen the others.
+const max_name_width = 80
+
 pub data Row { name: Str, before: Cost, after: Cost }
 
 pub fn text(rows: [Row]) -> Text {
-  var cells: List<List<Text>> = [
-    ["function", "taken jumps", "after", "change", "hot bytes", "after", "change"],
-  ]
-  for row in rows { cells.push(row.cells()) }
-
   // The brackets keep this apart from a function that's called total.
   total = Row {
     name: "(total)",
@@ -17,8 +15,22 @@ pub fn text(rows: [Row]) -> Text {
     after: sum(rows, row => row.after),
   }
 
-  cells.push(total.cells())
-  unicode.format_table(cells, [:left, :right, :right, :right, :right, :right, :right])
+  var names: List<Str> = ["function"]
+  var cells: List<List<Text>> = [["taken jumps", "after", "change", "hot bytes", "after", "change"]]
+  for row in rows + [total] {
+    names.push(row.name)
+    cells.push(row.cells())
+  }
+
+  var width = 0
+  for name in names {
+    if name.size <= max_name_width { width = max(width, name.size) }
+  }
+
+  numbers = unicode.format_table(cells, [:right, :right, :right, :right, :right, :right])
+  var out = ""
+  for at, line in numbers.lines() { out.add("{names[at].pad_end(width)}  {line}\n") }
+  out
 }
 
 fn sum(rows: [Row], side: fn(Row) -> Cost) -> Cost {
@@ -30,7 +42,6 @@ fn sum(rows: [Row], side: fn(Row) -> Cost) -> Cost {
 
 fn Row.cells(self) -> List<Text> {
   [
-    @name,
     "{@before.taken_jumps}",
     "{@after.taken_jumps}",
     change(@before.taken_jumps, @after.taken_jumps),
