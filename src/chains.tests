@@ -65,16 +65,27 @@ fn plain_order(blocks: [Traffic]) -> List<Int> {
   order
 }
 
-// The counts are small, so that there are many ties and unused edges.
-test "the ranks match a plain version's" (seed: u32) {
+fn expect_plain_ranks(seed: u32, counts: [Count]) {
   var rng = random.new(seed)
   size = 1 + rng.below(20)
-  blocks = List.filled_by(size, _ => match rng.below(6) {
-    0 => stop
-    1 | 2 => go(rng.below(size), rng.below(6))
-    else => fork(rng.below(size), rng.below(6), rng.below(size), rng.below(6))
+  blocks = List.filled_by(size, _ => {
+    [first, second] = List.filled_by(2, _ => counts[rng.below(counts.size)]) else panic("two")
+    match rng.below(6) {
+      0 => stop
+      1 | 2 => go(rng.below(size), first)
+      else => fork(rng.below(size), first, rng.below(size), second)
+    }
   })
 
   found = ranks(blocks)
   for rank, id in plain_order(blocks) { expect found[id] == rank }
+}
+
+// The counts are small, so that there are many ties and unused edges.
+test "the ranks match a plain version's" (seed: u32) {
+  expect_plain_ranks(seed, [0, 1, 2, 3, 4, 5])
+}
+
+test "the ranks match it for large counts too, even those that differ by 1" (seed: u32) {
+  expect_plain_ranks(seed, [1000, 70_000, 1 << 32, (1 << 32) + 1, 1 << 61, (1 << 61) + 1])
 }
