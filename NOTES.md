@@ -1,6 +1,18 @@
 # Notes
 
 ## Open questions about the spec
+- **Should a profile say which calls didn't come back?** If a function can both return and halt, a
+  block that calls it and has no branch is taken to go on every time. So even with exact counts, the
+  report can be too high by a few jumps for each run that halted there, a block that never ran can
+  stay hot, and the real jumps can rise: by 40 in 100 runs in one trial, which the report gave as a
+  fall of 20. And a loop of just `call step` and a `jmp`, where `step` halts in the end, counts as
+  one lap however many it made. An optional count for a block with no branch would settle both, if
+  profilers can give it.
+- **Which blocks ran, if a sampled profile has counts deep in a function but none on the way?**
+  The entry, and what it leads to up to its first branch. Past a branch with no counts, both ways go
+  cold, even a block that every path to the counted ones goes through. That costs far jumps that the
+  report doesn't count. So does a function with no counts, which goes cold even if a hot block calls
+  it. The tool could instead keep those hot, leave such a function as it is, or refuse the profile.
 - **What is "the size of the busy code"?** It's taken to be the bytes of the hot area, which is all
   the code that isn't in the distant (cold) area. Blocks that never ran count for as long as they
   sit there, since they spread out the ones that did. Added jumps can make it grow.
@@ -8,9 +20,6 @@
   also gives the number of calls of each function. The counts of jumps are worked out from those.
 - **What happens when the chains would take more jumps than the function does now?** Its blocks keep
   their order, but those that never ran still move to the cold area, since that costs no jump.
-- **Which blocks ran, if a sampled profile has counts deep in a function but none on the way there?**
-  Only those that must have: the entry, and what it leads to up to its first branch. Past a branch
-  with no counts, both ways are taken never to have run, though one of them did.
 
 ## Rules that must always hold
 1. My program does what it did before: whatever is in the registers, each block leads to the same
@@ -33,8 +42,8 @@
   another file is taken to return. A block that calls a function that can't return is a *dead end*.
   It keeps its branch or jump, but is never left, unless the profile has counts for its branch.
 - A block ran if a count leads to it or from it. A function's entry ran if any of its blocks did,
-  even if the profile missed the calls. If a block with no branch ran, so did the one it leads to,
-  unless it's a dead end.
+  even if the profile missed the calls. If a block with no branch ran and isn't a dead end, so did
+  the one it leads to.
 - Counts needn't add up, since a profile may be sampled. But one function's counts together can't
   be more than 2^63 - 1.
 - A block with no branch that isn't a dead end is taken to have been left as often as it was

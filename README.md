@@ -21,8 +21,8 @@ With `-o /dev/stdout`, the program goes to standard output and the report to sta
 and returns aren't counted. *Hot bytes* is the size of the code that isn't in the cold area.
 
 It exits with 1 for a mistake in the program or the profile, with 2 for a wrong command line or a
-file that can't be read as UTF-8, and with 3 if it couldn't write. A million blocks (50 MB) take
-about a second and 360 MB.
+file that can't be read as UTF-8, and with 3 if it couldn't write. A closed pipe ends it quietly,
+with 141. A million blocks (50 MB) take about a second and 360 MB.
 
 ## Programs
 The machine has 16 registers of signed 64-bit numbers, r0 to r15. Each instruction takes 4 bytes,
@@ -70,16 +70,18 @@ The tool reads text into blocks and counts, chooses a layout for each function, 
 **Proved of the layouts and the report's rows,** for any blocks and any counts (src/rewrite.stet):
 - Whatever is in the registers, each block leads to the same block as before, and the function
   starts at the same block. Each block is placed exactly once.
-- The hot area has just the blocks that must have run, going by the profile, and the cold area has
-  all the others. NOTES.md says what follows from a count.
-- A function's count of taken jumps doesn't rise.
+- The hot area has just the blocks that a count leads to or from, the entry of a function that has
+  any count, and whatever those go on to with no branch, short of a call that never returns. The
+  cold area has all the others. If a profile has gaps, some of those may have run (see NOTES.md).
+- A function's taken jumps, as the report counts them, don't rise.
 - Its row has its name, and the taken jumps and hot bytes of the function as it was read and of the
   layout that's passed on to be written.
 - Say that the profile has the exact counts of some calls, each of which got to a `ret`, a `halt` or
   a call of a function that was found never to return. Then the row has the very jumps that those
   calls take, before and after, and the cold area has just the blocks that they never visit. For any
   other profile, how often a block with no branch was left is an estimate, which is only tested, and
-  the row's jumps rest on it.
+  the row's jumps rest on it. That includes an exact profile of runs that halted inside a function
+  that can also return. There the real jumps can rise, though the report's don't.
 
 **Proved of the text,** in parts that aren't joined up:
 - In a program that's accepted, no two blocks of a function have the same label, each branch and
@@ -92,8 +94,8 @@ The tool reads text into blocks and counts, chooses a layout for each function, 
 output, after both inputs have been accepted and the output has been found to be neither of them.
 
 **Where the proofs stop.** They're about runs that don't panic, and don't show that a run ends.
-They take the machine to be what src/machine.stet, src/runs.stet and `Function.next` say it is.
-Indexes and sums that aren't proved safe are checked at run time.
+They take the machine to be what src/machine.stet, src/runs.stet, `Function.next` and
+`Function.onward` say it is. Indexes and sums that aren't proved safe are checked at run time.
 
 **Only tested:**
 - That the blocks, their instruction counts and the profile's counts are the ones in the text, that
@@ -106,6 +108,7 @@ Indexes and sums that aren't proved safe are checked at run time.
 - That the output file is written whole or not at all.
 
 An emulator that shares no code with the tool runs random programs before and after. They use every
-instruction and register, odd names and untidy spacing. The tests compare the blocks visited, the
-output, each block's exact text, the jumps really taken, the hot bytes and which blocks are cold.
-Each condition is also tried on each pair of registers, flipped and not.
+instruction and register, recursion, calls that never return, odd names and untidy spacing. The
+tests compare the blocks visited, the output, each block's exact text, the jumps really taken, the
+hot bytes and which blocks are cold. Each condition is also tried on each pair of registers, flipped
+and not.

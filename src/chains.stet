@@ -11,7 +11,8 @@ data Edge { source: BlockId, target: BlockId, count: Count }
 data Link { previous: BlockId?, next: BlockId?, far_end: BlockId, is_ranked: Bool }
 
 // Returns the place of each block that ran. The entry's chain is first, and the others follow in
-// the order of the busiest edge that touches each, so that the rare ones come last.
+// the order of the busiest edge that touches each, so that the rare ones come last. A block that no
+// counted edge touches shares the entry's place, 0.
 pub fn ranks(traffic: [Traffic]) -> List<Size> {
   require traffic.size > 0
 
