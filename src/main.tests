@@ -71,3 +71,67 @@ test "a file whose lines end in a lone CR is refused, and isn't taken for one co
     expect read_file("out.s") == "old"
   })
 }
+
+// Runs the tool, expects this report, and returns the new program. In the inputs and the result, a
+// `/` stands for a line break.
+fn laid_out(code: Str, counts: Str, report: Str) -> Text {
+  write_file("p.s", code.replace("/", "\n"))
+  write_file("p.profile", counts.replace("/", "\n"))
+  expect run_command("p.s p.profile -o out.s") == CommandResult { stdout: "{report}\n" }
+  (read_file("out.s") else panic("it was written")).replace("\n", "/")
+}
+
+fn expect_refusal(code: Str, counts: Str, message: Str) {
+  write_file("p.s", code.replace("/", "\n"))
+  write_file("p.profile", counts.replace("/", "\n"))
+  expect run_command("p.s p.profile -o out.s")
+    == CommandResult { exit_code: 1, stderr: "hotpath: p.profile:{message}\n" }
+  expect read_file("out.s") == "old"
+}
+
+const checked = "fn main/a:/  in r1/  beq r1, r0, c/b:/  call check/  jmp d/c:/d:/  halt/"
+const check = "fn check/a:/  beq r1, r0, ok/stop:/  halt/ok:/  ret/"
+
+test "a jump after a call that halted every time costs nothing, so none is added to save it"
+    with scenarios {
+  counts = "fn main 100/  a: beq 40 60/  b: left 0/fn check 60/  a: beq 0 60/"
+  report = """
+    function  taken jumps  after  change  hot bytes  after  change
+    main               40     40       =         20     20       =
+    check               0      0       =         12      8  -33.3%
+    (total)            40     40       =         32     28  -12.5%
+    """
+
+  with_tool(() => {
+    expect laid_out(checked + check, counts, report)
+      == "{checked}/fn check/a:/  beq r1, r0, ok/stop:/  halt//cold//fn check/ok:/  ret//"
+  })
+}
+
+test "the laps of a loop with no branch can be counted" with scenarios {
+  looping = "fn main/again:/  call step/back:/  out r1/  jmp again/"
+  step = "fn step/a:/  in r1/  beq r1, r0, stop/b:/  ret/stop:/  halt/"
+  counts = "fn main 1/  again: left 999/fn step 1000/  a: beq 1 999/"
+  report = """
+    function  taken jumps  after  change  hot bytes  after  change
+    main              999    999       =         12     12       =
+    step                1      1       =         16     16       =
+    (total)          1000   1000       =         28     28       =
+    """
+
+  with_tool(() => {
+    expect laid_out(looping + step, counts, report) == "{looping}/{step}/"
+  })
+}
+
+test "`left` is refused for a block with a branch, and for one that's listed already"
+    with scenarios {
+  with_tool(() => {
+    expect_refusal(checked + check, "fn main 100/  a: left 100/", "2:6: `a` branches by `beq`")
+    expect_refusal(
+      checked + check,
+      "fn main 100/  b: left 0/  b: left 0/",
+      "3:3: `b` is listed twice",
+    )
+  })
+}
