@@ -44,6 +44,30 @@ pub fn lines_of(text: Str) -> List<Line> {
   lines
 }
 
+pub data Block { function: Text, label: Text, lines: List<Line> }
+
+// Each function's blocks are together, with its entry first.
+pub fn blocks_of(text: Str) -> List<Block> {
+  var blocks = List<Block>()
+  for line in lines_of(text).sorted_by(line => line.function[..]) {
+    if line.words.is_empty() {
+      blocks.push(Block { function: line.function, label: line.label, lines: [] })
+    } else {
+      blocks[blocks.size - 1].lines.push(line)
+    }
+  }
+
+  blocks
+}
+
+pub fn Block.has(self, mnemonic: Str) -> Bool { @lines.any(line => line.words[0] == mnemonic) }
+
+// Returns the word that a profile lists this block by, or none if it can't be listed.
+pub fn Block.listed_by(self) -> Text? {
+  if @lines.first_where(line => line.is_branch()) is some(branch) { return branch.words[0] }
+  if @has("ret") or @has("halt") { none } else { "left" }
+}
+
 // Runs `main` until it halts or has entered `max_blocks` blocks. `in` gives 0 after the input ends.
 pub fn run(text: Str, input: [Int], max_blocks: Int) -> Run {
   lines = lines_of(text)
@@ -103,12 +127,35 @@ pub fn run(text: Str, input: [Int], max_blocks: Int) -> Run {
   seen
 }
 
+// Lists only the functions that were called, and the branches that were reached.
 pub fn Run.profile(self) -> Text {
   var text = ""
   for function, calls in @calls {
     text.add("fn {function} {calls}\n")
     for (owner, label), (mnemonic, held, failed) in @branches {
       if owner == function { text.add("  {label}: {mnemonic} {held} {failed}\n") }
+    }
+  }
+
+  text
+}
+
+// Lists every function, every branch, and every block that makes a call and then jumps or runs on.
+pub fn Run.full_profile(self, program: Str) -> Text {
+  var text = "", function = ""
+  for block in blocks_of(program) {
+    if block.function != function {
+      function = block.function
+      text.add("fn {function} {@calls.get(function) else 0}\n")
+    }
+
+    place: Place = (block.function, block.label)
+    word = block.listed_by() else continue
+    if word != "left" {
+      (_, held, failed) = @branches.get(place) else (word, 0, 0)
+      text.add("  {block.label}: {word} {held} {failed}\n")
+    } else if block.has("call") {
+      text.add("  {block.label}: left {@exits.get(place) else 0}\n")
     }
   }
 

@@ -76,7 +76,7 @@ test "a branch can be listed by its own condition or the opposite, and by no oth
 test "a mistake on any line of a profile is refused at that line" (seed: u32) {
   given = samples.sample(seed)
   program = parser.parse(given.text)
-  counts = given.run.profile()
+  counts = given.profile
   for index, line in counts.lines() {
     shorter = line.cut_last(' ').0
     for mistake in ["{line} 1", "{shorter}", "{shorter} -1", "fn nobody 1", "nowhere: beq 1 1"] {
@@ -89,7 +89,7 @@ test "a mistake on any line of a profile is refused at that line" (seed: u32) {
 test "no line of a profile can hide behind a CR" (seed: u32) {
   given = samples.sample(seed)
   program = parser.parse(given.text)
-  counts = given.run.profile()
+  counts = given.profile
   var rng = random.new(seed)
   for index, _ in counts.lines() {
     damaged = samples.behind_a_cr(edit rng, counts, index)

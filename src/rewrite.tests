@@ -27,7 +27,7 @@ fn real_cost(text: Str, input: [Int], function: Str) -> cost.Cost {
 
 test "the report's numbers are those of real runs" (seed: u32) {
   given = sample(seed)
-  written = rewritten(given.text, given.run.profile())
+  written = rewritten(given.text, given.profile)
   expect written.costs.size == 5
   for (function, before, after) in written.costs {
     expect before == real_cost(given.text, given.input, function)
@@ -39,7 +39,7 @@ test "the new program does what the old one did, even on input that it wasn't pr
   seed: u32,
 ) {
   given = sample(seed)
-  written = rewritten(given.text, given.run.profile())
+  written = rewritten(given.text, given.profile)
   var rng = random.new(seed ^ 1)
   for input in [given.input, random_input(edit rng), random_input(edit rng)] {
     before = emulator.run(given.text, input, max_blocks)
@@ -66,7 +66,7 @@ fn contents(text: Str) -> List<(emulator.Place, Text)> {
 
 test "every block is kept, and it's in the cold area just if it never ran" (seed: u32) {
   given = sample(seed)
-  written = rewritten(given.text, given.run.profile())
+  written = rewritten(given.text, given.profile)
   expect contents(written.text) == contents(given.text)
   for line in emulator.lines_of(written.text) {
     expect line.is_cold == not given.run.visited.has((line.function, line.label))
@@ -75,8 +75,8 @@ test "every block is kept, and it's in the cold area just if it never ran" (seed
 
 test "the same profile fits the new program, and gives the same costs" (seed: u32) {
   given = sample(seed)
-  first = rewritten(given.text, given.run.profile())
-  second = rewritten(first.text, given.run.profile())
+  first = rewritten(given.text, given.profile)
+  second = rewritten(first.text, given.profile)
   expect second.costs.map(costs => (costs.0, costs.1)).sorted_by(costs => costs.0[..])
     == first.costs.map(costs => (costs.0, costs.2)).sorted_by(costs => costs.0[..])
 }
@@ -115,7 +115,7 @@ test "if the calls were missed, the blocks that the entry has to lead to still s
 
 test "no function takes more jumps in a real run than it did" (seed: u32) {
   given = sample(seed)
-  after = emulator.run(rewritten(given.text, given.run.profile()).text, given.input, max_blocks)
+  after = emulator.run(rewritten(given.text, given.profile).text, given.input, max_blocks)
   for function, taken in after.taken_jumps { expect taken <= given.run.taken_jumps[function] }
 }
 

@@ -4,16 +4,21 @@ import ./emulator
 
 pub const max_blocks = 400
 
-pub data Sample { text: Text, input: List<Int>, run: emulator.Run }
+// `profile` has the exact counts of the run.
+pub data Sample { text: Text, input: List<Int>, run: emulator.Run, profile: Text }
 
-// Returns a program that finishes on its input. On another input, it may not.
+// Returns a program that finishes on its input. On another input, it may not. If any call may halt,
+// the profile is a full one. Otherwise it has no `left` lines, and leaves out what wasn't reached.
 pub fn sample(seed: u32) -> Sample {
+  any_call_may_halt = each(false, true)
   var rng = random.new(seed)
   loop {
-    text = random_program(edit rng)
+    text = random_program(edit rng, any_call_may_halt)
     input = random_input(edit rng)
     run = emulator.run(text, input, max_blocks)
-    if run.finished { return Sample { text, input, run } }
+    if not run.finished { continue }
+    profile = if any_call_may_halt { run.full_profile(text) } else { run.profile() }
+    return Sample { text, input, run, profile }
   }
 }
 
@@ -26,13 +31,19 @@ pub fn random_input(edit rng: random.Rng) -> List<Int> {
 pub fn random_counts(edit rng: random.Rng, program: Str) -> Text {
   choices = List.filled([2, 30][rng.below(2)], 0) + [1, 2, 1000, Int.max_value() / 25]
   var counts = "", function = ""
-  for line in emulator.lines_of(program).sorted_by(line => line.function[..]) {
-    [first, second] = List.filled_by(2, _ => choices[rng.below(choices.size)]) else panic("two")
-    if line.function != function {
-      function = line.function
-      counts.add("fn {function} {first}\n")
-    } else if line.is_branch() and rng.below(8) != 0 {
-      counts.add("{line.label}: {line.words[0]} {first} {second}\n")
+  for block in emulator.blocks_of(program) {
+    [calls, first, second] =
+      List.filled_by(3, _ => choices[rng.below(choices.size)]) else panic("three")
+    if block.function != function {
+      function = block.function
+      counts.add("fn {function} {calls}\n")
+    }
+
+    word = block.listed_by() else continue
+    if word == "left" {
+      if rng.below(3) == 0 { counts.add("{block.label}: left {first}\n") }
+    } else if rng.below(8) != 0 {
+      counts.add("{block.label}: {word} {first} {second}\n")
     }
   }
 
@@ -63,9 +74,8 @@ fn shuffled_names(edit rng: random.Rng) -> List<Text> {
   shuffled
 }
 
-// `main` calls `work` a few times. `helper` never halts, and `fatal` and `quit` never return. Only
-// `work` can do either, since a profile doesn't show which call of such a function didn't come
-// back.
+// `main` calls `work` a few times, and `fatal` and `quit` never return. `work` can return or halt.
+// If any call may halt, so can `helper`, and `main` may call `work` until it does.
 table Role | max_size: Int {
   work     | 12
   helper   | 12
@@ -74,10 +84,11 @@ table Role | max_size: Int {
 }
 
 // Any function but `main` may already have blocks in the cold area.
-fn random_program(edit rng: random.Rng) -> Text {
+fn random_program(edit rng: random.Rng, any_call_may_halt: Bool) -> Text {
   functions = shuffled_names(edit rng)
   [work, helper, fatal, quit] = functions[..4].map(name => "  call {name}\n") else panic("four")
-  var hot = "fn main\nstart:\n{work.repeat(1 + rng.below(12))}  halt\n"
+  last = if any_call_may_halt and rng.below(2) == 0 { "again:\n  jmp start" } else { "  halt" }
+  var hot = "fn main\nstart:\n{work.repeat(1 + rng.below(12))}{last}\n"
   var cold = List<Text>.filled(Role.all.size, "")
   for function, role in Role.all {
     calls: List<Text> = match role {
@@ -88,7 +99,7 @@ fn random_program(edit rng: random.Rng) -> Text {
 
     stops: List<Text> = match role {
       :work => ["  ret\n", "  ret\n", "  ret\n", "  ret\n", "  halt\n"]
-      :helper => ["  ret\n"]
+      :helper => ["  ret\n", if any_call_may_halt { "  halt\n" } else { "  ret\n" }]
       :fatal => ["  halt\n", "{quit}  ret\n", "{fatal}  ret\n"]
       :quit => ["  halt\n"]
     }

@@ -38,7 +38,7 @@ test "no count passes a call that can't return, unless the profile lists it" {
 test "the counts are those of a real run" (seed: u32) {
   sample = samples.sample(seed)
   program = parser.parse(sample.text)
-  counted = profiles.parse(sample.run.profile(), program)
+  counted = profiles.parse(sample.profile, program)
   for position, function in program.functions {
     for id, block in of(function, counted[position]) {
       label = function.blocks[id].label
