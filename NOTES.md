@@ -1,13 +1,6 @@
 # Notes
 
 ## Open questions about the spec
-- **Should a profile say which calls didn't come back?** If a function can both return and halt, a
-  block that calls it and has no branch is taken to go on every time. So even with exact counts, the
-  report can be too high by a few jumps for each run that halted there, a block that never ran can
-  stay hot, and the real jumps can rise: by 40 in 100 runs in one trial, which the report gave as a
-  fall of 20. And a loop of just `call step` and a `jmp`, where `step` halts in the end, counts as
-  one lap however many it made. An optional count for a block with no branch would settle both, if
-  profilers can give it.
 - **Which blocks ran, if a sampled profile has counts deep in a function but none on the way?**
   The entry, and what it leads to up to its first branch. Past a branch with no counts, both ways go
   cold, even a block that every path to the counted ones goes through. That costs far jumps that the
@@ -28,7 +21,10 @@
 3. No block is lost, doubled or edited, apart from the branch and jump at its end.
 4. Blocks that never ran end up in the cold area, and blocks that ran don't.
 5. The report's numbers are those of the program that I gave and the one that was written.
-6. A program or profile with a mistake in it is refused, with the line at fault, and none of my
+6. If my profile exactly counts every function, every branch, and every block that makes a call and
+   then jumps or runs on, then wherever the runs halted, the report's jumps are the real ones, no
+   function's rise, and the cold area has just the blocks that never ran.
+7. A program or profile with a mistake in it is refused, with the line at fault, and none of my
    files is damaged.
 
 ## Other rules
@@ -40,15 +36,12 @@
   the cold area that did run comes back.
 - A function can return if there's a way from its entry to a `ret` on which every call can. One in
   another file is taken to return. A block that calls a function that can't return is a *dead end*.
-  It keeps its branch or jump, but is never left, unless the profile has counts for its branch.
+  It keeps its branch or jump, but is never left, unless the profile has counts for it.
 - A block ran if a count leads to it or from it. A function's entry ran if any of its blocks did,
-  even if the profile missed the calls. If a block with no branch ran and isn't a dead end, so did
-  the one it leads to.
+  even if the profile missed the calls. If an unlisted block with no branch ran and isn't a dead
+  end, so did the one it leads to.
 - Counts needn't add up, since a profile may be sampled. But one function's counts together can't
   be more than 2^63 - 1.
-- A block with no branch that isn't a dead end is taken to have been left as often as it was
-  reached, even if it calls a function that sometimes halts. A loop with no branch is taken to be
-  gone round once for each arrival.
 - A profile is refused if it names a function, a block or a condition that the program doesn't
   have, or lists one twice.
 - A block's label and instructions are copied as they are, with the comments and line endings among

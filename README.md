@@ -60,9 +60,17 @@ function can have one part in each area. Names are made of ASCII letters, digits
 
     fn main 100             ; main was called 100 times
       start: blt 3 97       ; the condition of start's branch held 3 times, and failed 97 times
+      negative: left 3      ; negative has no branch, and went on to the block it leads to 3 times
 
 A function or a branch that isn't listed has counts of 0. A branch can be listed by its opposite
-condition, as in `start: bge 97 3`, so the same profile also fits the new program.
+condition, as in `start: bge 97 3`, and `left` fits a block whether it jumps or runs on, so the same
+profile also fits the new program. `left` is refused for a block with a branch, a `ret` or a `halt`.
+
+**`left` is optional, but without it a block's count is only an estimate.** The block is taken to
+have been left as often as it was reached, or never if it calls a function that can't return. A loop
+of such blocks counts as one lap for each arrival. So if a run halted inside a call of a function
+that can also return, the report can be wrong, a block that never ran can stay hot, and the real
+jumps can rise. To rule that out, list every block that makes a call and then jumps or runs on.
 
 ## What's proved, and what's tested
 The tool reads text into blocks and counts, chooses a layout for each function, and writes text.

@@ -1,5 +1,5 @@
-// Passes counts along the blocks that have no branch. Throughout, `onward` is where each such block
-// leads, until its count has been passed on there.
+// Passes counts along the unlisted blocks that have no branch. Throughout, `onward` is where each
+// such block leads, until its count has been passed on there.
 part proofs/flow
 
 import ./machine { BlockId }
@@ -153,8 +153,8 @@ fn count_sources(onward: [BlockId?]) -> List<Int> {
   counts
 }
 
-// No profile counts the laps of a loop that has no branch. Each arrival at such a loop is taken to
-// go round it once.
+// Nothing counts the laps of a loop that has no branch and no listed block. Each arrival at such a
+// loop is taken to go round it once.
 fn pass_round_loops(edit arrivals: [Count], edit onward: [BlockId?]) {
   proved require arrivals.size == onward.size and has_only_loops(onward)
   claim every id, next in old onward {

@@ -1,22 +1,29 @@
 // Reads a profile's text, in the format that README.md describes.
 import scan { ParseError }
-import ./machine { Condition, opposite }
+import ./machine { BlockId, Comparison, Condition, opposite }
 import ./program { Function, Program }
 import ./source { Reader, Word }
 
 pub type Count = Int where it >= 0
 
-// How often the condition of a block's branch, as the program has it, held and didn't.
-pub data Outcomes { held: Count, failed: Count }
+// How often control went from a block to another, or to itself. `held` is how many of those times
+// the condition of its branch, as the program has it, held. It's 0 if the block has no branch.
+pub data Exits { total: Count, held: Count } where held <= total
 
-// One function's counts. `branches` has an item for each block, which is none if it wasn't listed.
+// One function's counts. `exits` has an item for each block, which is none if it wasn't listed.
 // The sum of all the counts fits in a Count, and so does any count that's worked out from them.
-pub data Profile { calls: Count, branches: List<Outcomes?> }
+pub data Profile { calls: Count, exits: List<Exits?> }
+
+// Returns the block that's taken to run after this one every time, if there is one. That's only an
+// estimate, so a block that's listed has none.
+pub fn Profile.onward(self, function: Function, id: BlockId) -> BlockId? {
+  if @exits.get(id) is some(none) { function.onward(id) } else { none }
+}
 
 // Returns a profile for each of the program's functions, which is all zeros if it wasn't listed.
 pub fn parse(text: Str, program: Program) -> List<Profile> fails ParseError {
   var profiles = program.functions.map(function => {
-    Profile { calls: 0, branches: List<Outcomes?>.filled(function.blocks.size, none) }
+    Profile { calls: 0, exits: List<Exits?>.filled(function.blocks.size, none) }
   })
 
   var reader = Reader(text), is_listed = List.filled(profiles.size, false)
@@ -24,7 +31,7 @@ pub fn parse(text: Str, program: Program) -> List<Profile> fails ParseError {
   while reader.start_line() is some(word) {
     if reader.eat_colon() {
       position = current else fail reader.error(word.at, "a `fn` line has to come first")
-      read_branch(
+      read_block(
         edit reader,
         word,
         program.functions[position],
@@ -50,7 +57,7 @@ pub fn parse(text: Str, program: Program) -> List<Profile> fails ParseError {
   profiles
 }
 
-fn read_branch(
+fn read_block(
   edit reader: Reader,
   label: Word,
   function: Function,
@@ -59,24 +66,44 @@ fn read_branch(
 ) {
   id = function.labels.get(label.text)
     else fail reader.error(label.at, "`{function.name}` has no block called `{label.text}`")
-  :fork(comparison, _, _) =
-    function.exit(id) else fail reader.error(label.at, "`{label.text}` has no conditional branch")
-  if profile.branches[id] is not none {
+  if profile.exits[id] is not none {
     fail reader.error(label.at, "`{label.text}` is listed twice")
   }
 
+  profile.exits[id] = match function.exit(id) {
+    :stop => fail reader.error(label.at, "`{label.text}` ends with `ret` or `halt`")
+    :go(_) => read_left(edit reader, label, edit total)
+    :fork(comparison, _, _) => read_branch(edit reader, label, comparison, edit total)
+  }
+}
+
+fn read_left(edit reader: Reader, label: Word, edit total: Count) -> Exits {
+  if reader.word("`left`").text != "left" {
+    fail reader.error(label.at, "`{label.text}` has no conditional branch")
+  }
+
+  Exits { total: read_count(edit reader, edit total), held: 0 }
+}
+
+fn read_branch(
+  edit reader: Reader,
+  label: Word,
+  comparison: Comparison,
+  edit total: Count,
+) -> Exits {
   mnemonic = reader.word("a branch's mnemonic")
-  first = read_count(edit reader, edit total)
-  second = read_count(edit reader, edit total)
 
   // The opposite condition is accepted so that a profile still fits a program that was laid out.
   counted = Condition.from_name(mnemonic.text)
-  profile.branches[id] = if counted == comparison.condition {
-    Outcomes { held: first, failed: second }
-  } else if counted == opposite(comparison.condition) {
-    Outcomes { held: second, failed: first }
-  } else {
+  if counted != comparison.condition and counted != opposite(comparison.condition) {
     fail reader.error(mnemonic.at, "`{label.text}` branches by `{comparison.condition.name}`")
+  }
+
+  first = read_count(edit reader, edit total)
+  second = read_count(edit reader, edit total)
+  Exits {
+    total: first + second,
+    held: if counted == comparison.condition { first } else { second },
   }
 }
 

@@ -13,18 +13,29 @@ const code = """
   fn g
   a:
     ret
+  fn h
+  runs_on:
+    call g
+  left:
+    jmp both
+  both:
+    beq r1, r2, left
+    jmp end
+  end:
+    halt
   """
 
 test "counts go to their blocks, and what isn't listed never ran" {
   expect parse("; a comment\nfn f 3\n  a: blt 90 10 ; another\n", parser.parse(code)) == [
-    Profile { calls: 3, branches: [Outcomes { held: 90, failed: 10 }, none, none] },
-    Profile { calls: 0, branches: [none] },
+    Profile { calls: 3, exits: [Exits { total: 100, held: 90 }, none, none] },
+    Profile { calls: 0, exits: [none] },
+    Profile { calls: 0, exits: [none, none, none, none] },
   ]
 }
 
 test "counts for the opposite condition are swapped" {
-  expect parse("fn f 3\na: bge 90 10", parser.parse(code))[0].branches[0]
-    == Outcomes { held: 10, failed: 90 }
+  expect parse("fn f 3\na: bge 90 10", parser.parse(code))[0].exits[0]
+    == Exits { total: 100, held: 10 }
 }
 
 // Returns the line and the message with which a profile is refused. A `/` stands for a line break.
@@ -35,9 +46,10 @@ fn refusal(lines: Str) -> Text {
 }
 
 test "a profile of some other program is refused" {
-  expect refusal("fn h 1") == "1: the program has no function called `h`"
+  expect refusal("fn i 1") == "1: the program has no function called `i`"
   expect refusal("fn g 1/b: beq 1 1") == "2: `g` has no block called `b`"
-  expect refusal("fn f 1/c: beq 1 1") == "2: `c` has no conditional branch"
+  expect refusal("fn f 1/c: beq 1 1") == "2: `c` ends with `ret` or `halt`"
+  expect refusal("fn h 1/left: beq 1 1") == "2: `left` has no conditional branch"
   expect refusal("fn f 1/a: {each("ble", "jmp")} 1 1") == "2: `a` branches by `blt`"
 }
 
@@ -49,6 +61,26 @@ test "a badly written profile is refused" {
   expect refusal("fn f 1/a: blt 1") == "2: expected a number that fits in 64 bits"
   expect refusal("fn f 1/a: blt 1 1 1") == "2: expected the end of the line"
   expect refusal("fn f -1") == "1: a count can't be negative"
+}
+
+test "a block that jumps or runs on can be listed by `left`, and no other can" {
+  expect parse("fn h 1\nruns_on: left 0\nleft: left 7", parser.parse(code))[2].exits
+    == [Exits { total: 0, held: 0 }, Exits { total: 7, held: 0 }, none, none]
+  expect refusal("fn f 1/a: left 1") == "2: `a` branches by `blt`"
+  expect refusal("fn h 1/both: left 1") == "2: `both` branches by `beq`"
+  expect refusal("fn f 1/c: left 0") == "2: `c` ends with `ret` or `halt`"
+  expect refusal("fn h 1/end: left 0") == "2: `end` ends with `ret` or `halt`"
+}
+
+test "the other rules for counts apply to `left`" {
+  expect refusal("left: left 1") == "1: a `fn` line has to come first"
+  expect refusal("fn h 1/left: left 0/left: left 0") == "3: `left` is listed twice"
+  expect refusal("fn h 1/left: left") == "2: expected a number that fits in 64 bits"
+  expect refusal("fn h 1/left: left 1 1") == "2: expected the end of the line"
+  expect refusal("fn h 1/left: left -1") == "2: a count can't be negative"
+  expect refusal("fn h 1/left: left {Int.max_value() - 1}") == "accepted"
+  expect refusal("fn h 1/left: left {Int.max_value()}")
+    == "2: this function's counts add up to more than 2^63 - 1"
 }
 
 test "each function's counts have to fit in 63 bits together" {
@@ -65,9 +97,9 @@ test "a branch can be listed by its own condition or the opposite, and by no oth
   program = parser.parse("fn f\na:\n{written} r1, r2, a\njmp a")
   counts = "fn f 1\na: {listed} 7 2"
   if listed == written {
-    expect parse(counts, program)[0].branches == [Outcomes { held: 7, failed: 2 }]
+    expect parse(counts, program)[0].exits == [Exits { total: 9, held: 7 }]
   } else if opposites.has("{written} {listed}") {
-    expect parse(counts, program)[0].branches == [Outcomes { held: 2, failed: 7 }]
+    expect parse(counts, program)[0].exits == [Exits { total: 9, held: 2 }]
   } else {
     expect parse(counts, program) fails ParseError { line: 2, .. }
   }

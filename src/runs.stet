@@ -1,6 +1,6 @@
 // What it means for a function to run, and for a profile to count that. Only claims use this.
 import ./machine { BlockId, Comparison, Ending, Registers, Step }
-import ./profile { Outcomes, Profile }
+import ./profile { Exits, Profile }
 import ./program { Function }
 
 // One pass through a block, with the registers as they are when it gets to its ending.
@@ -32,10 +32,11 @@ pub spec fn endings_of(visits: [Visit], id: Int) -> Int {
 }
 
 // The visits are those of some calls of the function, one after another, each of which gets from
-// the entry to a `ret`, a `halt` or a dead end. Only a dead end cuts a visit short.
+// the entry to a `ret` or a `halt`, or is cut short. A dead end always cuts it short.
 pub spec fn are_whole_calls(visits: [Visit], function: Function) -> Bool {
   (visits.is_empty() or visits[0].block == 0) and every at, visit in visits {
-    function.blocks.get(visit.block)?.is_dead_end == visit.is_cut_short
+    visit.block < function.blocks.size
+      and (visit.is_cut_short or not function.blocks[visit.block].is_dead_end)
       and match visit.step(function) {
         :stops => at + 1 == visits.size or visits[at + 1].block == 0
         :goes_to(target) => at + 1 < visits.size and visits[at + 1].block == target
@@ -44,16 +45,28 @@ pub spec fn are_whole_calls(visits: [Visit], function: Function) -> Bool {
   }
 }
 
-// The profile has the exact counts of these calls.
+// The profile has the exact counts of these calls. It lists each branch that they got to, and each
+// block that cut one short, unless that block is a dead end or would have stopped anyway.
 pub spec fn gave(visits: [Visit], function: Function, profile: Profile) -> Bool {
+  agrees_with(visits, function, profile) and every visit in visits {
+    profile.exits[visit.block] is not none
+      or function.blocks[visit.block].is_dead_end
+      or function.leads(visit.block) is some(:stop)
+      or (function.leads(visit.block) is some(:go(_)) and not visit.is_cut_short)
+  }
+}
+
+// Whatever the profile lists is an exact count of these calls. It may leave out any block.
+pub spec fn agrees_with(visits: [Visit], function: Function, profile: Profile) -> Bool {
   are_whole_calls(visits, function)
     and profile.calls == visits.count(visit => visit.step(function) is :stops)
-    and profile.branches.size == function.blocks.size
-    and every id, listed in profile.branches {
-      if function.leads(id) is some(:fork(comparison, _, _)) {
-        outcomes = listed else Outcomes { held: 0, failed: 0 }
-        outcomes.held == times_held(visits, id, comparison)
-          and outcomes.held + outcomes.failed == endings_of(visits, id)
+    and profile.exits.size == function.blocks.size
+    and every id, listed in profile.exits {
+      if listed is some(exits) {
+        exits.total == endings_of(visits, id)
+          and if function.leads(id) is some(:fork(comparison, _, _)) {
+            exits.held == times_held(visits, id, comparison)
+          }
       }
     }
 }

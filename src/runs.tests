@@ -35,3 +35,12 @@ test "a profile fits a call that's cut short at a dead end, and none that goes p
   claim gave(cut_short, program.functions[0], profile)
   claim not gave(past, program.functions[0], profile)
 }
+
+test "a profile fits a call that halted inside another, if it lists the block that made that call" {
+  program = parser.parse("fn f\na:\n  call elsewhere\nb:\n  jmp a")
+  visits: List<Visit> = [visit(0, 0), visit(1, 0), Visit { ..visit(0, 0), is_cut_short: true }]
+  for (counts, fits) in [("a: left 1", true), ("a: left 2", false), ("b: left 1", false)] {
+    profile = profiles.parse("fn f 1\n{counts}", program)[0]
+    claim gave(visits, program.functions[0], profile) == fits
+  }
+}

@@ -1,10 +1,10 @@
-// Works out how often each block ran. A profile only counts calls and branches, so the counts of
-// the blocks that jump or run on have to follow from those.
+// Works out how often each block ran. A profile needn't list the blocks that jump or run on, so
+// their counts may have to follow from the others.
 part proofs/traffic
 
 import ./flow
 import ./machine { BlockId, Exit }
-import ./profile { Count, Outcomes, Profile }
+import ./profile { Count, Exits, Profile }
 import ./program { Function }
 import ./runs { Visit, endings_of, gave, times_held, visits_to }
 
@@ -20,12 +20,13 @@ pub spec fn describes(traffic: [Traffic], function: Function) -> Bool {
   }
 }
 
-// Each branch has the counts that the profile lists for it, or 0 if it isn't listed.
+// Each block that the profile lists has those counts, and a branch that it doesn't list has none.
 pub spec fn has_listed_counts(traffic: [Traffic], profile: Profile) -> Bool {
-  traffic.size == profile.branches.size and every id, block in traffic {
-    if block.exit is :fork(_, _, _) {
-      outcomes = profile.branches[id] else Outcomes { held: 0, failed: 0 }
-      block.held == outcomes.held and block.exits == outcomes.held + outcomes.failed
+  traffic.size == profile.exits.size and every id, block in traffic {
+    if profile.exits[id] is some(listed) {
+      block.exits == listed.total and block.held == listed.held
+    } else {
+      block.exits == 0 or block.exit is :go(_)
     }
   }
 }
@@ -33,25 +34,28 @@ pub spec fn has_listed_counts(traffic: [Traffic], profile: Profile) -> Bool {
 // The marks include every block that has to have run, going by the profile.
 pub spec fn explains(marks: [Bool], function: Function, profile: Profile) -> Bool {
   marks.size == function.blocks.size
-    and marks.size == profile.branches.size
+    and marks.size == profile.exits.size
     and (marks[0] or (profile.calls == 0 and not marks.has(true)))
-    and follows_jumps(marks, function)
+    and follows_jumps(marks, function, profile)
     and every id in 0..marks.size {
-      explains_branch(marks, id, function.leads(id), profile.branches[id])
+      explains_counts(marks, id, function.leads(id), profile.exits[id])
     }
 }
 
-spec fn follows_jumps(marks: [Bool], function: Function) -> Bool {
+spec fn follows_jumps(marks: [Bool], function: Function, profile: Profile) -> Bool {
   marks.size == function.blocks.size and every id in 0..marks.size {
-    if marks[id] and function.onward(id) is some(target) { marks.get(target) == true }
+    if marks[id] and profile.onward(function, id) is some(target) { marks.get(target) == true }
   }
 }
 
-spec fn explains_branch(marks: [Bool], id: Int, exit: Exit?, listed: Outcomes?) -> Bool {
-  is_marked = marks.get(id) == true
-  if exit is some(:fork(_, if_held, if_not)) and listed is some(outcomes) {
-    (outcomes.held == 0 or (is_marked and marks.get(if_held) == true))
-      and (outcomes.failed == 0 or (is_marked and marks.get(if_not) == true))
+spec fn explains_counts(marks: [Bool], id: Int, exit: Exit?, listed: Exits?) -> Bool {
+  if listed is some(exits) and exits.total > 0 {
+    marks.get(id) == true and match exit {
+      none | some(:stop) => true
+      some(:go(target)) => marks.get(target) == true
+      some(:fork(_, if_held, if_not)) => (exits.held == 0 or marks.get(if_held) == true)
+        and (exits.held == exits.total or marks.get(if_not) == true)
+    }
   }
 }
 
@@ -93,7 +97,7 @@ pub spec fn tallies(traffic: [Traffic], visits: [Visit]) -> Bool {
 
 // Returns the traffic of each of the function's blocks.
 pub fn of(function: Function, profile: Profile) -> List<Traffic> {
-  require profile.branches.size == function.blocks.size
+  require profile.exits.size == function.blocks.size
   claim describes(result, function)
   claim has_listed_counts(result, profile)
   claim stays_in_what_ran(result)
@@ -105,20 +109,20 @@ pub fn of(function: Function, profile: Profile) -> List<Traffic> {
   var traffic = as_counted(function, profile)
 
   // A sampled profile can miss the calls, but nothing runs unless the entry did.
-  if traffic.any(block => block.has_run) { mark_from_entry(edit traffic, function) }
+  if traffic.any(block => block.has_run) { mark_from_entry(edit traffic, function, profile) }
 
   traffic
 }
 
 // Returns the traffic in which a block has run only if a count leads to it or from it.
 fn as_counted(function: Function, profile: Profile) -> List<Traffic> {
-  proved require profile.branches.size == function.blocks.size
+  proved require profile.exits.size == function.blocks.size
   claim result.size == function.blocks.size and (profile.calls == 0 or result[0].has_run)
   claim stays_in_what_ran(result)
   claim has_listed_counts(result, profile)
   claim every id, block in result { function.leads(id) == block.exit }
   claim every id, block in result {
-    if block.has_run and function.onward(id) is some(target) { has_run(result, target) }
+    if block.has_run and profile.onward(function, id) is some(target) { has_run(result, target) }
   }
 
   claim every marks: List<Bool> {
@@ -134,9 +138,9 @@ fn as_counted(function: Function, profile: Profile) -> List<Traffic> {
   arrivals = count_arrivals(function, profile)
   List.filled_by(function.blocks.size, id => {
     exit = function.exit(id)
-    (exits, held) = match (exit, profile.branches[id]) {
-      (:go(_), _) if not function.blocks[id].is_dead_end => (arrivals[id], 0)
-      (:fork(_, _, _), some(outcomes)) => (outcomes.held + outcomes.failed, outcomes.held)
+    (exits, held) = match (exit, profile.exits[id]) {
+      (_, some(listed)) => (listed.total, listed.held)
+      (:go(_), none) if not function.blocks[id].is_dead_end => (arrivals[id], 0)
       else => (0, 0)
     }
 
@@ -145,18 +149,18 @@ fn as_counted(function: Function, profile: Profile) -> List<Traffic> {
 }
 
 // Marks the entry as having run, and each block that it can only go on to.
-fn mark_from_entry(edit traffic: [Traffic], function: Function) {
+fn mark_from_entry(edit traffic: [Traffic], function: Function, profile: Profile) {
   proved require traffic.size == function.blocks.size
   claim traffic.size > 0 and traffic[0].has_run
   claim if (old traffic)[0].has_run { traffic == old traffic }
   claim every id, block in old traffic {
     traffic[id] == block
       or (traffic[id] == Traffic { ..block, has_run: true }
-        and if function.onward(id) is some(target) { has_run(traffic, target) })
+        and if profile.onward(function, id) is some(target) { has_run(traffic, target) })
   }
 
   claim every marks: List<Bool> {
-    if follows_jumps(marks, function) and marks[0] {
+    if follows_jumps(marks, function, profile) and marks[0] {
       every id, block in traffic { marks[id] or block == (old traffic)[id] }
     }
   }
@@ -167,31 +171,35 @@ fn mark_from_entry(edit traffic: [Traffic], function: Function) {
     invariant every id, block in old traffic {
       traffic[id] == block
         or (traffic[id] == Traffic { ..block, has_run: true }
-          and if function.onward(id) is some(target) { target == at or has_run(traffic, target) })
+          and if profile.onward(function, id) is some(target) {
+            target == at or has_run(traffic, target)
+          })
     }
 
     invariant every marks: List<Bool> {
-      if follows_jumps(marks, function) and marks[0] {
+      if follows_jumps(marks, function, profile) and marks[0] {
         marks.get(at) == true
           and every id, block in traffic { marks[id] or block == (old traffic)[id] }
       }
     }
 
     traffic[at].has_run = true
-    if function.onward(at) is some(target) { at = target }
+    if profile.onward(function, at) is some(target) { at = target }
   }
 }
 
 // Returns how often control reached each block.
 fn count_arrivals(function: Function, profile: Profile) -> List<Count> {
-  proved require profile.branches.size == function.blocks.size
+  proved require profile.exits.size == function.blocks.size
   claim result.size == function.blocks.size and result[0] >= profile.calls
   claim every id in 0..result.size {
-    has_branch_counts(result, function.leads(id), profile.branches[id])
+    has_listed_arrivals(result, function.leads(id), profile.exits[id])
   }
 
   claim every id in 0..result.size {
-    if function.onward(id) is some(target) { target < result.size and result[id] <= result[target] }
+    if profile.onward(function, id) is some(target) {
+      target < result.size and result[id] <= result[target]
+    }
   }
 
   claim every marks: List<Bool> {
@@ -212,7 +220,7 @@ fn count_arrivals(function: Function, profile: Profile) -> List<Count> {
   for at in 0..size {
     invariant arrivals.size == size and arrivals[0] >= profile.calls
     invariant every id in 0..at {
-      has_branch_counts(arrivals, function.leads(id), profile.branches[id])
+      has_listed_arrivals(arrivals, function.leads(id), profile.exits[id])
     }
 
     invariant every marks: List<Bool> {
@@ -228,9 +236,15 @@ fn count_arrivals(function: Function, profile: Profile) -> List<Count> {
     }
 
     spec earlier = arrivals
-    if function.exit(at) is :fork(_, if_held, if_not) and profile.branches[at] is some(outcomes) {
-      arrivals[if_held] += outcomes.held
-      arrivals[if_not] += outcomes.failed
+    if profile.exits[at] is some(exits) {
+      match function.exit(at) {
+        :stop => {}
+        :go(target) => arrivals[target] += exits.total
+        :fork(_, if_held, if_not) => {
+          arrivals[if_held] += exits.held
+          arrivals[if_not] += exits.total - exits.held
+        }
+      }
     }
 
     prove every visits: List<Visit> {
@@ -242,7 +256,7 @@ fn count_arrivals(function: Function, profile: Profile) -> List<Count> {
     }
   }
 
-  onward = List.filled_by(size, id => function.onward(id))
+  onward = List.filled_by(size, id => profile.onward(function, id))
   prove every visits: List<Visit> {
     if gave(visits, function, profile) { flow.balances(visits, arrivals, onward) }
   } by {
@@ -253,12 +267,15 @@ fn count_arrivals(function: Function, profile: Profile) -> List<Count> {
   arrivals
 }
 
-// Each block that this branch leads to was reached at least as often as the branch went there.
-spec fn has_branch_counts(arrivals: [Count], exit: Exit?, listed: Outcomes?) -> Bool {
-  if exit is some(:fork(_, if_held, if_not)) and listed is some(outcomes) {
-    if_held < arrivals.size
-      and outcomes.held <= arrivals[if_held]
+// Each block that this one leads to was reached at least as often as it's listed as going there.
+spec fn has_listed_arrivals(arrivals: [Count], exit: Exit?, listed: Exits?) -> Bool {
+  exits = listed else return true
+  match exit {
+    none | some(:stop) => true
+    some(:go(target)) => target < arrivals.size and exits.total <= arrivals[target]
+    some(:fork(_, if_held, if_not)) => if_held < arrivals.size
+      and exits.held <= arrivals[if_held]
       and if_not < arrivals.size
-      and outcomes.failed <= arrivals[if_not]
+      and exits.total - exits.held <= arrivals[if_not]
   }
 }

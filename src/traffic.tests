@@ -35,6 +35,24 @@ test "no count passes a call that can't return, unless the profile lists it" {
   expect exits("a:/b:/call die/beq r1, r2, a/{die}", "fn f 5/b: beq 0 2") == [5, 2, 0]
 }
 
+test "`left` replaces a block's estimate, and those further on are estimated from it" {
+  code = "a:/b:/call g/c:/jmp d/d:/ret"
+  expect exits(code, "fn f 5/b: left 3") == [5, 3, 3, 0]
+  expect exits(code, "fn f 5/b: left 8/c: left 1") == [5, 8, 1, 0]
+  expect exits("a:/call g/b:/jmp a", "fn f 1/a: left 999") == [999, 999]
+}
+
+test "if a block was left, it and the next ran, even if it's a dead end or nothing led to it" {
+  expect exits("a:/call die/b:/c:/ret/fn die/a:/halt", "fn f 5/a: left 2") == [2, 2, 0]
+  expect exits("a:/ret/b:/c:/ret", "fn f 0/b: left 2") == [0, 2, 0]
+}
+
+test "nothing runs by way of a block that was left 0 times, though it may have run itself" {
+  expect exits("a:/b:/c:/ret", "fn f 5/b: left 0") == [5, 0, none]
+  expect exits("a:/b:/c:/ret", "fn f 0/b: left 0") == [none, none, none]
+  expect exits("a:/b:/ret/c:/jmp c", "fn f 0/a: left 0/c: left 1") == [0, none, 1]
+}
+
 test "the counts are those of a real run" (seed: u32) {
   sample = samples.sample(seed)
   program = parser.parse(sample.text)
@@ -49,16 +67,20 @@ test "the counts are those of a real run" (seed: u32) {
   }
 }
 
-// The same job, done plainly: each count is followed by itself, along the blocks that have no
-// branch, until it comes to one that it has been through.
+// The same job, done plainly: each count is followed by itself, along the unlisted blocks that
+// have no branch, until it comes to one that it has been through.
 fn plain_traffic(function: Function, profile: Profile) -> List<(Bool, Int)> {
   var arrivals: List<(Int, Int)> = [(0, profile.calls)]
   var traffic = List.filled(function.blocks.size, (false, 0))
-  for id, listed in profile.branches {
-    outcomes = listed else continue
-    :fork(_, if_held, if_not) = function.exit(id) else panic("only a branch can be listed")
-    arrivals.extend([(if_held, outcomes.held), (if_not, outcomes.failed)])
-    traffic[id] = (outcomes.held > 0 or outcomes.failed > 0, outcomes.held + outcomes.failed)
+  for id, listed in profile.exits {
+    Exits { total, held } = listed else continue
+    match function.exit(id) {
+      :stop => panic("a block that stops can't be listed")
+      :go(target) => arrivals.push((target, total))
+      :fork(_, if_held, if_not) => arrivals.extend([(if_held, held), (if_not, total - held)])
+    }
+
+    traffic[id] = (total > 0, total)
   }
 
   was_called = arrivals.any(arrival => arrival.1 > 0)
@@ -68,7 +90,7 @@ fn plain_traffic(function: Function, profile: Profile) -> List<(Bool, Int)> {
       _ = passed.add(id)
       if count > 0 or (position == 0 and was_called) { traffic[id].0 = true }
       :go(target) = function.exit(id) else break
-      if function.blocks[id].is_dead_end { break }
+      if function.blocks[id].is_dead_end or profile.exits[id] is not none { break }
       traffic[id].1 += count
       id = target
     }

@@ -26,13 +26,14 @@ spec fn has_branches_up_to(
   }
 }
 
-// How often the profile says that the branch of block `at` went to `id`.
+// How often the profile says that block `at` went to `id`.
 spec fn listed_to(function: Function, profile: Profile, at: BlockId, id: Int) -> Int {
-  if function.leads(at) is some(:fork(_, if_held, if_not))
-      and profile.branches.get(at) is some(some(outcomes)) {
-    (if id == if_held { outcomes.held } else { 0 }) + if id == if_not { outcomes.failed } else { 0 }
-  } else {
-    0
+  some(some(exits)) = profile.exits.get(at) else return 0
+  match function.leads(at) {
+    none | some(:stop) => 0
+    some(:go(target)) => if id == target { exits.total } else { 0 }
+    some(:fork(_, if_held, if_not)) => (if id == if_held { exits.held } else { 0 })
+      + if id == if_not { exits.total - exits.held } else { 0 }
   }
 }
 
