@@ -135,3 +135,36 @@ test "`left` is refused for a block with a branch, and for one that's listed alr
     )
   })
 }
+
+const two_branches =
+  "fn main/a:/  in r1/  beq r1, r0, b/rare:/  out r1/b:/  in r2/  blt r2, r0, neg/"
+
+const arms = "pos:/  out r2/  ret/neg:/  out r0/  ret/"
+
+test "both ways of a branch that ran but isn't listed stay hot, and join the chains"
+    with scenarios {
+  report = """
+    function  taken jumps  after  change  hot bytes  after  change
+    main               99      2  -98.0%         36     40  +11.1%
+    (total)            99      2  -98.0%         36     40  +11.1%
+    """
+
+  with_tool(() => {
+    expect laid_out(two_branches + arms, "fn main 100/  a: beq 99 1/", report)
+      == "fn main/a:/  in r1/  bne r1, r0, rare/b:/  in r2/  blt r2, r0, neg/pos:/  out r2/  ret/"
+        + "rare:/  out r1/  jmp b/neg:/  out r0/  ret//"
+  })
+}
+
+test "both ways of a branch that's listed with 0 go cold" with scenarios {
+  report = """
+    function  taken jumps  after  change  hot bytes  after  change
+    main               99      2  -98.0%         36     28  -22.2%
+    (total)            99      2  -98.0%         36     28  -22.2%
+    """
+
+  with_tool(() => {
+    expect laid_out(two_branches + arms, "fn main 100/  a: beq 99 1/  b: blt 0 0/", report)
+      .ends_with("/cold//fn main/{arms}/")
+  })
+}
