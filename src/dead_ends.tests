@@ -1,5 +1,6 @@
 import ./emulator
 import ./parser
+import ./plain
 import ./samples
 
 // Returns the labels of the dead ends. A `/` stands for a line break.
@@ -29,45 +30,11 @@ test "a function can return if any way through it does, or if it's in another fi
   expect dead_ends("fn f/a:/call g/ret/fn g/b:/call elsewhere/ret").is_empty()
 }
 
-// Follows the function's lines from its first, and goes past only the calls that are known to
-// return.
-fn gets_to_ret(lines: [emulator.Line], function: Str, returning: Set<Text>) -> Bool {
-  var seen = Set<Int>(), left = List<Int>()
-  left.push(lines.find_where(line => line.function == function) else panic("it has a label"))
-  while left.pop() is some(at) {
-    if seen.has(at) { continue }
-    _ = seen.add(at)
-    line = lines[at]
-    if line.names_a_block() {
-      target = lines.find_where(other => {
-        other.function == function and other.label == line.words[line.words.size - 1]
-      })
-
-      left.push(target else panic("the label is defined"))
-    }
-
-    match line.words.first() else "" {
-      "ret" => return true
-      "halt" | "jmp" => {}
-      "call" => if returning.has(line.words[1]) { left.push(at + 1) }
-      else => left.push(at + 1)
-    }
-  }
-
-  false
-}
-
 test "the dead ends are those that a plain search of the text finds" (seed: u32) {
   text = samples.sample(seed).text
   program = parser.parse(text)
   lines = emulator.lines_of(text)
-  var returning = Set<Text>()
-  for _ in program.functions {
-    for function in program.functions {
-      if gets_to_ret(lines, function.name, returning) { _ = returning.add(function.name) }
-    }
-  }
-
+  returning = plain.returning(text)
   last_calls = lines.filter(line => {
     line.words.first() == "call" and not returning.has(line.words[1])
   })

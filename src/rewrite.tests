@@ -2,6 +2,7 @@
 import random
 import ./emulator
 import ./parser
+import ./plain
 import ./printer
 import ./profile as profiles
 import ./samples { max_blocks, random_input, sample }
@@ -70,6 +71,32 @@ test "every block is kept, and it's in the cold area just if it never ran" (seed
   expect contents(written.text) == contents(given.text)
   for line in emulator.lines_of(written.text) {
     expect line.is_cold == not given.run.visited.has((line.function, line.label))
+  }
+}
+
+test "whatever an exact profile leaves out, no block that really ran goes cold" (seed: u32) {
+  given = sample(seed)
+  var rng = random.new(seed)
+  written = rewritten(given.text, samples.with_gaps(edit rng, given.profile))
+  for line in emulator.lines_of(written.text) {
+    expect not (line.is_cold and given.run.visited.has((line.function, line.label)))
+  }
+
+  after = emulator.run(written.text, given.input, max_blocks)
+  expect after.visited == given.run.visited and after.output == given.run.output
+}
+
+test "for any counts and any gaps, the hot blocks are those that a plain version finds" (
+  seed: u32,
+) {
+  given = sample(seed)
+  var rng = random.new(seed)
+  for whole in [given.profile, samples.random_counts(edit rng, given.text)] {
+    counts = samples.with_gaps(edit rng, whole)
+    ran = plain.what_ran(given.text, counts)
+    for line in emulator.lines_of(rewritten(given.text, counts).text) {
+      expect line.is_cold == not ran.has((line.function, line.label))
+    }
   }
 }
 

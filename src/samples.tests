@@ -50,6 +50,17 @@ pub fn random_counts(edit rng: random.Rng, program: Str) -> Text {
   counts
 }
 
+// Returns the profile without some of its blocks' lines.
+pub fn with_gaps(edit rng: random.Rng, profile: Str) -> Text {
+  one_in = 1 + rng.below(4)
+  var kept = ""
+  for line in profile.lines() {
+    if line.starts_with("fn ") or rng.below(one_in) != 0 { kept.add("{line}\n") }
+  }
+
+  kept
+}
+
 // Returns the text with one line replaced. The first line's index is 0.
 pub fn with_line(text: Str, index: Size, line: Str) -> Text {
   var lines = text.split('\n').list()
