@@ -38,8 +38,10 @@
   another file is taken to return. A block that calls a function that can't return is a *dead end*.
   It keeps its branch or jump, but is never left, unless the profile has counts for it.
 - A block ran if a count leads to it or from it. A function's entry ran if any of its blocks did,
-  even if the profile missed the calls. If an unlisted block with no branch ran and isn't a dead
-  end, so did the one it leads to.
+  even if the profile missed the calls or lists them as 0.
+- The ways out of an unlisted block that ran and isn't a dead end join the chains even with no
+  count, after all the counted edges. In a tie, an edge from a block with no branch is first. Then
+  they go by the order of their blocks, and a branch's failing way is before the other.
 - Counts needn't add up, since a profile may be sampled. But one function's counts together can't
   be more than 2^63 - 1.
 - A profile is refused if it names a function, a block or a condition that the program doesn't

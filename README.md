@@ -62,9 +62,16 @@ function can have one part in each area. Names are made of ASCII letters, digits
       start: blt 3 97       ; the condition of start's branch held 3 times, and failed 97 times
       negative: left 3      ; negative has no branch, and went on to the block it leads to 3 times
 
-A function or a branch that isn't listed has counts of 0. A branch can be listed by its opposite
-condition, as in `start: bge 97 3`, and `left` fits a block whether it jumps or runs on, so the same
-profile also fits the new program. `left` is refused for a block with a branch, a `ret` or a `halt`.
+A branch can be listed by its opposite condition, as in `start: bge 97 3`, and `left` fits a block
+whether it jumps or runs on, so the same profile also fits the new program. `left` is refused for a
+block with a branch, a `ret` or a `halt`.
+
+**A listed 0 is believed,** so a way that's listed with 0 can go cold even if sampling only missed
+it. But what isn't listed stays hot if a block that ran leads straight to it:
+- If a block ran and isn't listed, each of its ways out counts as having run, unless the block calls
+  a function that can't return.
+
+That carries on to any depth, and adds to no count.
 
 **`left` is optional, but without it a block's count is only an estimate.** The block is taken to
 have been left as often as it was reached, or never if it calls a function that can't return. A loop

@@ -12,7 +12,7 @@ data Link { previous: BlockId?, next: BlockId?, far_end: BlockId, is_ranked: Boo
 
 // Returns the place of each block that ran. The entry's chain is first, and the others follow in
 // the order of the busiest edge that touches each, so that the rare ones come last. A block that no
-// counted edge touches shares the entry's place, 0.
+// used edge touches shares the entry's place, 0.
 pub fn ranks(traffic: [Traffic]) -> List<Size> {
   require traffic.size > 0
 
@@ -28,8 +28,9 @@ pub fn ranks(traffic: [Traffic]) -> List<Size> {
   ranks
 }
 
-// Returns the edges that were used. In a tie, one from a block with no branch is first, since that
-// block has no other way to avoid a jump. Next is the one that was written first.
+// Returns the edges that were used, including any that the profile leaves uncounted. In a tie, one
+// from a block with no branch is first, since that block has no other way to avoid a jump. Next is
+// the one that was written first.
 fn busiest_first(traffic: [Traffic]) -> List<Edge> {
   var edges = List<Edge>()
   for source, block in traffic {
@@ -43,7 +44,7 @@ fn busiest_first(traffic: [Traffic]) -> List<Edge> {
     }
   }
 
-  edges.retain(edge => edge.count > 0)
+  edges.retain(edge => edge.count > 0 or traffic[edge.source].takes_every_way)
   edges.sort_by_int(edge => -edge.count)
   edges
 }

@@ -12,6 +12,8 @@ fn fork(if_held: BlockId, held: Count, if_not: BlockId, failed: Count) -> Traffi
   Traffic { exit: :fork(equal, if_held, if_not), has_run: true, exits: held + failed, held }
 }
 
+fn unlisted(block: Traffic) -> Traffic { Traffic { ..block, takes_every_way: true } }
+
 test "the common arm of an if-else runs straight through" {
   expect ranks([fork(2, 90, 1, 10), go(3, 10), go(3, 90), stop]) == [0, 3, 1, 2]
 }
@@ -29,6 +31,16 @@ test "the rarest chain is last" {
   expect ranks(blocks) == [0, 4, 1, 3, 2]
 }
 
+test "the ways out of an unlisted block join the chains after all the counted edges" {
+  blocks = [fork(3, 9, 1, 1), unlisted(fork(2, 0, 3, 0)), stop, unlisted(go(4, 0)), stop]
+  expect ranks(blocks) == [0, 3, 4, 1, 2]
+}
+
+test "among edges with no count, a jump is first, and then the way that a branch runs on" {
+  expect ranks([unlisted(fork(1, 0, 2, 0)), stop, stop]) == [0, 2, 1]
+  expect ranks([unlisted(fork(1, 0, 2, 0)), unlisted(go(2, 0)), stop]) == [0, 1, 2]
+}
+
 // The same job, done plainly with a list for each chain. Returns the blocks in their new order.
 fn plain_order(blocks: [Traffic]) -> List<Int> {
   var edges = List<(Int, Int, Int, Int)>()
@@ -43,7 +55,9 @@ fn plain_order(blocks: [Traffic]) -> List<Int> {
     }
   }
 
-  used = edges.filter(edge => edge.0 > 0).sorted_by(edge => (-edge.0, edge.1))
+  counted = edges.filter(edge => edge.0 > 0).sorted_by(edge => (-edge.0, edge.1))
+  uncounted = edges.filter(edge => edge.0 == 0 and blocks[edge.2].takes_every_way)
+  used = counted + uncounted.sorted_by(edge => edge.1)
   var chains = List<List<Int>>.filled_by(blocks.size, id => [id])
   for (_, _, source, target) in used {
     front = chains.find_where(chain => chain.last() == source) else continue
@@ -70,9 +84,11 @@ fn expect_plain_ranks(seed: u32, counts: [Count]) {
   size = 1 + rng.below(20)
   blocks = List.filled_by(size, _ => {
     [first, second] = List.filled_by(2, _ => counts[rng.below(counts.size)]) else panic("two")
-    match rng.below(6) {
+    match rng.below(8) {
       0 => stop
       1 | 2 => go(rng.below(size), first)
+      3 => unlisted(go(rng.below(size), first * rng.below(2)))
+      4 => unlisted(fork(rng.below(size), 0, rng.below(size), 0))
       else => fork(rng.below(size), first, rng.below(size), second)
     }
   })

@@ -14,6 +14,11 @@ pub data Exits { total: Count, held: Count } where held <= total
 // The sum of all the counts fits in a Count, and so does any count that's worked out from them.
 pub data Profile { calls: Count, exits: List<Exits?> }
 
+// A block is open if it's neither listed nor a dead end, so that nothing rules out any way out.
+pub fn Profile.is_open(self, function: Function, id: BlockId) -> Bool {
+  @exits.get(id) is some(none) and function.blocks.get(id)?.is_dead_end == false
+}
+
 // Returns the block that's taken to run after this one every time, if there is one. That's only an
 // estimate, so a block that's listed has none.
 pub fn Profile.onward(self, function: Function, id: BlockId) -> BlockId? {

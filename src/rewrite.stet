@@ -1,5 +1,6 @@
 // The whole job, from a program and its profile to new layouts and their costs.
 import ./cost
+import ./coverage
 import ./layout { Layout }
 import ./optimizer
 import ./profile { Profile }
@@ -65,7 +66,7 @@ spec fn follows_the_profile(
       ran = counts.map(block => block.has_run)
       traffic.describes(counts, function)
         and traffic.has_listed_counts(counts, profile)
-        and traffic.is_what_ran(ran, function, profile)
+        and coverage.is_what_ran(ran, function, profile)
         and chosen.is_split_by(ran)
         and row.before.taken_jumps == cost.jumps_as_written(function, counts)
         and row.after.taken_jumps
@@ -92,7 +93,7 @@ fn lay_out(function: Function, profile: Profile) -> (Layout, Row) {
   claim follows_the_profile(function, profile, result.0, result.1)
   claim matches_real_calls(function, profile, result.0, result.1)
 
-  counts = traffic.of(function, profile)
+  counts = traffic.of(function, profile, coverage.in_function(function, profile))
   chosen = optimizer.best_layout(function, counts)
   written = layout.as_written(function)
   proof cost.written_layout_costs(function, counts, written)

@@ -156,6 +156,11 @@ test "chains are used only if they take fewer jumps, but a block that never ran 
     .contains("a:\n  bge r1, r2, b\nc:\n  ret\nb:\n  out r1\n  jmp c\n")
 }
 
+test "with no counted jump to save, unlisted blocks keep their order" {
+  code = "fn f\na:\n  blt r1, r2, d\nb:\n  jmp e\nd:\n  ret\ne:\n  ret\n\n"
+  expect rewritten(code, "fn f 9").text == code
+}
+
 // A sampled or stale profile needn't add up, and its counts can be huge.
 test "any counts at all give a program that does the same, with no more jumps" (seed: u32) {
   given = sample(seed)

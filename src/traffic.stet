@@ -2,6 +2,7 @@
 // their counts may have to follow from the others.
 part proofs/traffic
 
+import ./coverage { explains }
 import ./flow
 import ./machine { BlockId, Exit }
 import ./profile { Count, Exits, Profile }
@@ -10,8 +11,14 @@ import ./runs { Visit, endings_of, gave, times_held, visits_to }
 
 // `exits` is how often control went from this block to another, or to itself. `held` is how many of
 // those times its branch's condition, as it was written, held. A block can have run and have no
-// exits, if it stops, if it's a dead end or if the profile leaves out its branch.
-pub data Traffic { exit: Exit, has_run: Bool, exits: Count, held: Count } where held <= exits
+// exits, if it stops, if it's a dead end or if the profile has a gap.
+pub data Traffic {
+  exit: Exit,
+  has_run: Bool,
+  exits: Count,
+  held: Count,
+  takes_every_way: Bool = false,  // It ran and is open, so even a way out with no count was used.
+} where held <= exits
 
 // Each item has the exit of the block at its position, and no block has run unless the entry has.
 pub spec fn describes(traffic: [Traffic], function: Function) -> Bool {
@@ -27,43 +34,6 @@ pub spec fn has_listed_counts(traffic: [Traffic], profile: Profile) -> Bool {
       block.exits == listed.total and block.held == listed.held
     } else {
       block.exits == 0 or block.exit is :go(_)
-    }
-  }
-}
-
-// The marks include every block that has to have run, going by the profile.
-pub spec fn explains(marks: [Bool], function: Function, profile: Profile) -> Bool {
-  marks.size == function.blocks.size
-    and marks.size == profile.exits.size
-    and (marks[0] or (profile.calls == 0 and not marks.has(true)))
-    and follows_jumps(marks, function, profile)
-    and every id in 0..marks.size {
-      explains_counts(marks, id, function.leads(id), profile.exits[id])
-    }
-}
-
-spec fn follows_jumps(marks: [Bool], function: Function, profile: Profile) -> Bool {
-  marks.size == function.blocks.size and every id in 0..marks.size {
-    if marks[id] and profile.onward(function, id) is some(target) { marks.get(target) == true }
-  }
-}
-
-spec fn explains_counts(marks: [Bool], id: Int, exit: Exit?, listed: Exits?) -> Bool {
-  if listed is some(exits) and exits.total > 0 {
-    marks.get(id) == true and match exit {
-      none | some(:stop) => true
-      some(:go(target)) => marks.get(target) == true
-      some(:fork(_, if_held, if_not)) => (exits.held == 0 or marks.get(if_held) == true)
-        and (exits.held == exits.total or marks.get(if_not) == true)
-    }
-  }
-}
-
-// The marks are on just the blocks that have to have run. For any profile, only one list fits.
-pub spec fn is_what_ran(marks: [Bool], function: Function, profile: Profile) -> Bool {
-  explains(marks, function, profile) and every others: List<Bool> {
-    if explains(others, function, profile) {
-      every id, is_marked in marks { others[id] or not is_marked }
     }
   }
 }
@@ -84,53 +54,23 @@ spec fn has_run(traffic: [Traffic], id: BlockId) -> Bool {
   id < traffic.size and traffic[id].has_run
 }
 
-// Each block's traffic is that of these visits.
+// Each block's counts are those of these visits.
 pub spec fn tallies(traffic: [Traffic], visits: [Visit]) -> Bool {
   every id, block in traffic {
-    block.has_run == (visits_to(visits, id) > 0)
-      and (block.exit is :stop or block.exits == endings_of(visits, id))
+    (block.exit is :stop or block.exits == endings_of(visits, id))
       and if block.exit is :fork(comparison, _, _) {
         block.held == times_held(visits, id, comparison)
       }
   }
 }
 
-// Returns the traffic of each of the function's blocks.
-pub fn of(function: Function, profile: Profile) -> List<Traffic> {
-  require profile.exits.size == function.blocks.size
+// Returns the traffic of each of the function's blocks. `ran` says which of them ran.
+pub fn of(function: Function, profile: Profile, ran: [Bool]) -> List<Traffic> {
+  proved require explains(ran, function, profile)
   claim describes(result, function)
   claim has_listed_counts(result, profile)
   claim stays_in_what_ran(result)
-  claim is_what_ran(result.map(block => block.has_run), function, profile)
-  claim every visits: List<Visit> {
-    if gave(visits, function, profile) { tallies(result, visits) }
-  }
-
-  var traffic = as_counted(function, profile)
-
-  // A sampled profile can miss the calls, but nothing runs unless the entry did.
-  if traffic.any(block => block.has_run) { mark_from_entry(edit traffic, function, profile) }
-
-  traffic
-}
-
-// Returns the traffic in which a block has run only if a count leads to it or from it.
-fn as_counted(function: Function, profile: Profile) -> List<Traffic> {
-  proved require profile.exits.size == function.blocks.size
-  claim result.size == function.blocks.size and (profile.calls == 0 or result[0].has_run)
-  claim stays_in_what_ran(result)
-  claim has_listed_counts(result, profile)
-  claim every id, block in result { function.leads(id) == block.exit }
-  claim every id, block in result {
-    if block.has_run and profile.onward(function, id) is some(target) { has_run(result, target) }
-  }
-
-  claim every marks: List<Bool> {
-    if explains(marks, function, profile) {
-      every id, block in result { marks[id] or not block.has_run }
-    }
-  }
-
+  claim result.map(block => block.has_run) == ran
   claim every visits: List<Visit> {
     if gave(visits, function, profile) { tallies(result, visits) }
   }
@@ -144,48 +84,9 @@ fn as_counted(function: Function, profile: Profile) -> List<Traffic> {
       else => (0, 0)
     }
 
-    Traffic { exit, has_run: arrivals[id] > 0 or exits > 0, exits, held }
+    takes_every_way = ran[id] and profile.is_open(function, id)
+    Traffic { exit, has_run: ran[id], exits, held, takes_every_way }
   })
-}
-
-// Marks the entry as having run, and each block that it can only go on to.
-fn mark_from_entry(edit traffic: [Traffic], function: Function, profile: Profile) {
-  proved require traffic.size == function.blocks.size
-  claim traffic.size > 0 and traffic[0].has_run
-  claim if (old traffic)[0].has_run { traffic == old traffic }
-  claim every id, block in old traffic {
-    traffic[id] == block
-      or (traffic[id] == Traffic { ..block, has_run: true }
-        and if profile.onward(function, id) is some(target) { has_run(traffic, target) })
-  }
-
-  claim every marks: List<Bool> {
-    if follows_jumps(marks, function, profile) and marks[0] {
-      every id, block in traffic { marks[id] or block == (old traffic)[id] }
-    }
-  }
-
-  var at: BlockId = 0
-  while not traffic[at].has_run {
-    invariant at == 0 or has_run(traffic, 0)
-    invariant every id, block in old traffic {
-      traffic[id] == block
-        or (traffic[id] == Traffic { ..block, has_run: true }
-          and if profile.onward(function, id) is some(target) {
-            target == at or has_run(traffic, target)
-          })
-    }
-
-    invariant every marks: List<Bool> {
-      if follows_jumps(marks, function, profile) and marks[0] {
-        marks.get(at) == true
-          and every id, block in traffic { marks[id] or block == (old traffic)[id] }
-      }
-    }
-
-    traffic[at].has_run = true
-    if profile.onward(function, at) is some(target) { at = target }
-  }
 }
 
 // Returns how often control reached each block.

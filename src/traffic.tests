@@ -1,14 +1,23 @@
 import random
 import ./parser
+import ./plain
 import ./profile as profiles
+import ./program { Program }
 import ./samples
+
+// Returns the traffic of each of the program's functions.
+fn traffic_in(program: Program, counts: Str) -> List<List<Traffic>> {
+  counted = profiles.parse(counts, program)
+  List.filled_by(counted.size, position => {
+    function = program.functions[position]
+    of(function, counted[position], coverage.in_function(function, counted[position]))
+  })
+}
 
 // Returns the exits of each block of one function, or none if it never ran. A `/` is a line break.
 fn exits(code: Str, counts: Str) -> List<Int?> {
   text = "fn f/{code}".replace("/", "\n")
-  program = parser.parse(text)
-  profile = profiles.parse(counts.replace("/", "\n"), program)[0]
-  of(program.functions[0], profile)
+  traffic_in(parser.parse(text), counts.replace("/", "\n"))[0]
     .map(block => if block.has_run { Int(block.exits) } else { none })
 }
 
@@ -25,7 +34,7 @@ test "a loop with no branch is gone round once for each arrival" {
 
 test "counts that don't add up are taken as they are" {
   code = "a:/ret/b:/beq r1, r2, a/c:/bne r1, r2, b/d:/ret"
-  expect exits(code, "fn f 0/b: beq 0 4") == [0, 4, 0, none]
+  expect exits(code, "fn f 0/b: beq 0 4") == [0, 4, 0, 0]
 }
 
 test "no count passes a call that can't return, unless the profile lists it" {
@@ -53,12 +62,20 @@ test "nothing runs by way of a block that was left 0 times, though it may have r
   expect exits("a:/b:/ret/c:/jmp c", "fn f 0/a: left 0/c: left 1") == [0, none, 1]
 }
 
+test "both ways of an unlisted branch ran, to any depth, and that adds to no count" {
+  code = "a:/beq r1, r2, e/b:/c:/bne r1, r2, a/d:/ret/e:/ret/f:/ret"
+  expect exits(code, "fn f 5") == [0, 0, 0, 0, 0, none]
+  expect exits(code, "fn f 5/c: bne 0 0") == [0, 0, 0, none, 0, none]
+  expect exits(code, "fn f 5/b: left 0") == [0, 0, none, none, 0, none]
+  expect exits(code, "fn f 0") == [none, none, none, none, none, none]
+}
+
 test "the counts are those of a real run" (seed: u32) {
   sample = samples.sample(seed)
   program = parser.parse(sample.text)
-  counted = profiles.parse(sample.profile, program)
+  found = traffic_in(program, sample.profile)
   for position, function in program.functions {
-    for id, block in of(function, counted[position]) {
+    for id, block in found[position] {
       label = function.blocks[id].label
       visits = sample.run.visited.count(place => place.0 == function.name and place.1 == label)
       expect block.has_run == (visits > 0)
@@ -69,9 +86,9 @@ test "the counts are those of a real run" (seed: u32) {
 
 // The same job, done plainly: each count is followed by itself, along the unlisted blocks that
 // have no branch, until it comes to one that it has been through.
-fn plain_traffic(function: Function, profile: Profile) -> List<(Bool, Int)> {
+fn plain_exits(function: Function, profile: Profile) -> List<Int> {
   var arrivals: List<(Int, Int)> = [(0, profile.calls)]
-  var traffic = List.filled(function.blocks.size, (false, 0))
+  var exits = List.filled(function.blocks.size, 0)
   for id, listed in profile.exits {
     Exits { total, held } = listed else continue
     match function.exit(id) {
@@ -80,23 +97,21 @@ fn plain_traffic(function: Function, profile: Profile) -> List<(Bool, Int)> {
       :fork(_, if_held, if_not) => arrivals.extend([(if_held, held), (if_not, total - held)])
     }
 
-    traffic[id] = (total > 0, total)
+    exits[id] = total
   }
 
-  was_called = arrivals.any(arrival => arrival.1 > 0)
-  for position, (first, count) in arrivals {
+  for (first, count) in arrivals {
     var id = first, passed = Set<Int>()
     while not passed.has(id) {
       _ = passed.add(id)
-      if count > 0 or (position == 0 and was_called) { traffic[id].0 = true }
       :go(target) = function.exit(id) else break
       if function.blocks[id].is_dead_end or profile.exits[id] is not none { break }
-      traffic[id].1 += count
+      exits[id] += count
       id = target
     }
   }
 
-  traffic
+  exits
 }
 
 test "any counts at all give the traffic that a plain version does" (seed: u32) {
@@ -104,10 +119,15 @@ test "any counts at all give the traffic that a plain version does" (seed: u32) 
   program = parser.parse(text)
   var rng = random.new(seed)
   for _ in 0..8 {
-    counted = profiles.parse(samples.random_counts(edit rng, text), program)
+    counts = samples.random_counts(edit rng, text)
+    counted = profiles.parse(counts, program)
+    found = traffic_in(program, counts)
+    ran = plain.what_ran(text, counts)
     for position, function in program.functions {
-      expect of(function, counted[position]).map(block => (block.has_run, Int(block.exits)))
-        == plain_traffic(function, counted[position])
+      expect found[position].map(block => Int(block.exits))
+        == plain_exits(function, counted[position])
+      expect found[position].map(block => block.has_run)
+        == function.blocks.map(block => ran.has(("{function.name}", "{block.label}")))
     }
   }
 }
