@@ -168,3 +168,27 @@ test "both ways of a branch that's listed with 0 go cold" with scenarios {
       .ends_with("/cold//fn main/{arms}/")
   })
 }
+
+test "an unlisted function stays hot if a block that ran calls it" with scenarios {
+  caller = "fn main/a:/  call f/  call quiet/  call die/  call late/  ret/"
+  f = "fn f/a:/  beq r1, r0, c/b:/  call g/c:/  ret/"
+  g = "fn g/a:/  ret/"
+  quiet = "fn quiet/a:/  ret/"
+  die = "fn die/a:/  halt/"
+  late = "fn late/a:/  ret/"
+  report = """
+    function  taken jumps  after  change  hot bytes  after   change
+    main                0      0       =         20     20        =
+    f                   0      0       =         12     12        =
+    g                   0      0       =          4      4        =
+    quiet               0      0       =          4      0  -100.0%
+    die                 0      0       =          4      4        =
+    late                0      0       =          4      0  -100.0%
+    (total)             0      0       =         48     40   -16.7%
+    """
+
+  with_tool(() => {
+    expect laid_out(caller + f + g + quiet + die + late, "fn main 1/fn quiet 0/", report)
+      == "{caller}/{f}/{g}/{die}/cold//{quiet}/{late}/"
+  })
+}
