@@ -75,6 +75,11 @@ pub fn what_ran(program: Str, profile: Str) -> Set<Place> {
           ran.extend([entries[block.function], place, (block.function, way)])
         }
       }
+
+      for callee in callees {
+        if ran.has(place) and not calls.has(callee) { _ = ran.add(entries[callee]) }
+        if not can_return.has(callee) { break }
+      }
     }
 
     if ran.size == size_before { return ran }

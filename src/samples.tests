@@ -50,12 +50,18 @@ pub fn random_counts(edit rng: random.Rng, program: Str) -> Text {
   counts
 }
 
-// Returns the profile without some of its blocks' lines.
+// Returns the profile without some of its blocks and functions. It keeps the `fn` line of `main`,
+// which nothing calls.
 pub fn with_gaps(edit rng: random.Rng, profile: Str) -> Text {
   one_in = 1 + rng.below(4)
-  var kept = ""
+  var kept = "", keeps_function = true
   for line in profile.lines() {
-    if line.starts_with("fn ") or rng.below(one_in) != 0 { kept.add("{line}\n") }
+    is_function = line.starts_with("fn ")
+    if is_function {
+      keeps_function = line.starts_with("fn main ") or rng.below(3) != 0
+    }
+
+    if keeps_function and (is_function or rng.below(one_in) != 0) { kept.add("{line}\n") }
   }
 
   kept
