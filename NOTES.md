@@ -1,25 +1,16 @@
 # Notes
 
 ## Open questions about the spec
-- **Which blocks ran, if a sampled profile has counts deep in a function but none on the way?**
-  The entry, and what it leads to up to its first branch. Past a branch with no counts, both ways go
-  cold, even a block that every path to the counted ones goes through. That costs far jumps that the
-  report doesn't count. So does a function with no counts, which goes cold even if a hot block calls
-  it. The tool could instead keep those hot, leave such a function as it is, or refuse the profile.
-- **What is "the size of the busy code"?** It's taken to be the bytes of the hot area, which is all
-  the code that isn't in the distant (cold) area. Blocks that never ran count for as long as they
-  sit there, since they spread out the ones that did. Added jumps can make it grow.
-- **Do branch counts say which blocks ran?** Not in a function that has no branches, so a profile
-  also gives the number of calls of each function. The counts of jumps are worked out from those.
-- **What happens when the chains would take more jumps than the function does now?** Its blocks keep
-  their order, but those that never ran still move to the cold area, since that costs no jump.
+None.
 
 ## Rules that must always hold
-1. My program does what it did before: whatever is in the registers, each block leads to the same
-   block as it used to, and each function starts at the same block.
+1. Whatever my profile says or leaves out, my program does what it did before: whatever is in the
+   registers, each block leads to the same block as it used to, and each function starts at the
+   same block.
 2. No function takes more jumps than it did before, going by my profile.
 3. No block is lost, doubled or edited, apart from the branch and jump at its end.
-4. Blocks that never ran end up in the cold area, and blocks that ran don't.
+4. Blocks that never ran end up in the cold area, and blocks that ran don't. Where my profile has a
+   gap, a listed 0 is believed, but what isn't listed ran if a block that ran leads straight to it.
 5. The report's numbers are those of the program that I gave and the one that was written.
 6. If my profile exactly counts every function, every branch, and every block that makes a call and
    then jumps or runs on, then wherever the runs halted, the report's jumps are the real ones, no
@@ -28,12 +19,17 @@
    files is damaged.
 
 ## Other rules
+- The spec's "size of the busy code" is the bytes of the hot area. Blocks that never ran count for
+  as long as they sit there, since they spread out the ones that did. Added jumps can make it grow.
+- Branch counts don't say whether a function with no branches ran, so a profile also gives each
+  function's calls. The counts of jumps that aren't listed are worked out from the others.
 - Chains are used only if they take strictly fewer jumps than the written order does once its cold
-  blocks are gone. They're built greedily, so they needn't be the best order.
+  blocks are gone. Otherwise the blocks keep their order, but those that never ran still move to the
+  cold area, since that costs no jump. Chains are built greedily, so needn't be the best order.
 - The entry's chain is first. The others follow in the order of the busiest edge that touches each.
-- Functions keep their order in each area, which is the order in which the program first names them.
-  Cold blocks keep theirs. A function that never ran moves to the cold area whole, and a block in
-  the cold area that did run comes back.
+- In each area, functions are written in the order in which the program first names them, which
+  needn't be the order that they had in the cold area. Cold blocks keep their order. A function that
+  never ran moves to the cold area whole, and a block in the cold area that did run comes back.
 - A function can return if there's a way from its entry to a `ret` on which every call can. One in
   another file is taken to return. A block that calls a function that can't return is a *dead end*.
   It keeps its branch or jump, but is never left, unless the profile has counts for it.

@@ -70,6 +70,8 @@ block with a branch, a `ret` or a `halt`.
 it. But what isn't listed stays hot if a block that ran leads straight to it:
 - If a block ran and isn't listed, each of its ways out counts as having run, unless the block calls
   a function that can't return.
+- If a block that ran calls a function that isn't listed at all, that function's entry counts as
+  having run. A call that comes after one that can't return, in the same block, doesn't count.
 
 That carries on to any depth, and adds to no count.
 

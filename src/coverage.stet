@@ -2,12 +2,40 @@
 // a block that ran leads straight to it.
 import ./machine { BlockId }
 import ./profile { Exits, Profile }
-import ./program { Function }
+import ./program { Call, Function, Program }
 
 // The marks are on just the blocks that count as having run. For any profile, only one list fits.
-pub spec fn is_what_ran(marks: [Bool], function: Function, profile: Profile) -> Bool {
-  explains(marks, function, profile) and every others: List<Bool> {
-    if explains(others, function, profile) { is_within(marks, others) }
+pub spec fn is_what_ran(marks: [List<Bool>], program: Program, profiles: [Profile]) -> Bool {
+  explains_program(marks, program, profiles) and every others: List<List<Bool>> {
+    if explains_program(others, program, profiles) {
+      every position, own in marks { is_within(own, others[position]) }
+    }
+  }
+}
+
+// The marks include every block that counts as having run.
+spec fn explains_program(marks: [List<Bool>], program: Program, profiles: [Profile]) -> Bool {
+  marks.size == program.functions.size
+    and profiles.size == program.functions.size
+    and every position, function in program.functions {
+      explains(marks[position], function, profiles[position])
+        and every call in function.calls { explains_call(marks, position, call, program, profiles) }
+    }
+}
+
+// If a marked block gets to a call of an unlisted function, that function's entry is marked.
+spec fn explains_call(
+  marks: [List<Bool>],
+  caller: Int,
+  call: Call,
+  program: Program,
+  profiles: [Profile],
+) -> Bool {
+  if marks.get(caller)?.get(call.block) == true
+      and not call.is_cut_off
+      and program.names.get(call.callee) is some(callee)
+      and profiles.get(callee)?.is_listed == false {
+    marks.get(callee)?.first() == true
   }
 }
 
@@ -49,10 +77,38 @@ spec fn has_every_way(marks: [Bool], function: Function, id: BlockId) -> Bool {
   }
 }
 
-// Returns whether each of the function's blocks ran.
-pub fn in_function(function: Function, profile: Profile) -> List<Bool> {
+// Returns whether each block of each function ran.
+pub fn of(program: Program, profiles: [Profile]) -> List<List<Bool>> {
+  require profiles.size == program.functions.size
+  claim is_what_ran(result, program, profiles)
+
+  var ran = List.filled_by(profiles.size, position => {
+    in_function(program.functions[position], profiles[position], is_called: false)
+  })
+
+  var callers = List<Size>.filled_by(profiles.size, position => position)
+  while callers.pop() is some(caller) {
+    for call in program.functions[caller].calls {
+      if call.is_cut_off or not ran[caller][call.block] { continue }
+      callee = program.names.get(call.callee) else continue
+      if profiles[callee].is_listed or ran[callee][0] { continue }
+      ran[callee] = in_function(program.functions[callee], profiles[callee], is_called: true)
+      callers.push(callee)
+    }
+  }
+
+  ran
+}
+
+// Returns whether each of one function's blocks ran. If `is_called`, the entry did, counted or not.
+fn in_function(function: Function, profile: Profile, is_called: Bool) -> List<Bool> {
   require profile.exits.size == function.blocks.size
-  claim is_what_ran(result, function, profile)
+  claim explains(result, function, profile) and (result[0] or not is_called)
+  claim every others: List<Bool> {
+    if explains(others, function, profile) and (others[0] or not is_called) {
+      is_within(result, others)
+    }
+  }
 
   var reached = List<BlockId>()
   for id, listed in profile.exits {
@@ -60,7 +116,7 @@ pub fn in_function(function: Function, profile: Profile) -> List<Bool> {
   }
 
   // A sampled profile can miss the calls, but nothing runs unless the entry did.
-  if profile.calls > 0 or not reached.is_empty() { reached.push(0) }
+  if is_called or profile.calls > 0 or not reached.is_empty() { reached.push(0) }
 
   var ran = List.filled(function.blocks.size, false)
   while reached.pop() is some(id) {

@@ -10,7 +10,8 @@ data Site { function: Size, block: BlockId }
 pub fn mark(edit program: Program) {
   can_return = find_returning(program)
   for edit function in program.functions {
-    for call in function.calls {
+    for edit call in function.calls {
+      call.is_cut_off = function.blocks[call.block].is_dead_end
       if program.names.get(call.callee) is some(callee) and not can_return[callee] {
         function.blocks[call.block].is_dead_end = true
       }

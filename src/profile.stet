@@ -12,7 +12,7 @@ pub data Exits { total: Count, held: Count } where held <= total
 
 // One function's counts. `exits` has an item for each block, which is none if it wasn't listed.
 // The sum of all the counts fits in a Count, and so does any count that's worked out from them.
-pub data Profile { calls: Count, exits: List<Exits?> }
+pub data Profile { is_listed: Bool, calls: Count, exits: List<Exits?> }
 
 // A block is open if it's neither listed nor a dead end, so that nothing rules out any way out.
 pub fn Profile.is_open(self, function: Function, id: BlockId) -> Bool {
@@ -25,14 +25,13 @@ pub fn Profile.onward(self, function: Function, id: BlockId) -> BlockId? {
   if @exits.get(id) is some(none) { function.onward(id) } else { none }
 }
 
-// Returns a profile for each of the program's functions, which is all zeros if it wasn't listed.
+// Returns a profile for each of the program's functions, which has no counts if it wasn't listed.
 pub fn parse(text: Str, program: Program) -> List<Profile> fails ParseError {
   var profiles = program.functions.map(function => {
-    Profile { calls: 0, exits: List<Exits?>.filled(function.blocks.size, none) }
+    Profile { is_listed: false, calls: 0, exits: List<Exits?>.filled(function.blocks.size, none) }
   })
 
-  var reader = Reader(text), is_listed = List.filled(profiles.size, false)
-  var current: Size? = none, total: Count = 0
+  var reader = Reader(text), current: Size? = none, total: Count = 0
   while reader.start_line() is some(word) {
     if reader.eat_colon() {
       position = current else fail reader.error(word.at, "a `fn` line has to come first")
@@ -47,8 +46,11 @@ pub fn parse(text: Str, program: Program) -> List<Profile> fails ParseError {
       name = reader.word("a function's name")
       position = program.names.get(name.text)
         else fail reader.error(name.at, "the program has no function called `{name.text}`")
-      if is_listed[position] { fail reader.error(name.at, "`{name.text}` is listed twice") }
-      is_listed[position] = true
+      if profiles[position].is_listed {
+        fail reader.error(name.at, "`{name.text}` is listed twice")
+      }
+
+      profiles[position].is_listed = true
       current = position
       total = 0
       profiles[position].calls = read_count(edit reader, edit total)

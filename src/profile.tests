@@ -25,11 +25,11 @@ const code = """
     halt
   """
 
-test "counts go to their blocks, and what isn't listed never ran" {
+test "counts go to their blocks, and what isn't listed has none" {
   expect parse("; a comment\nfn f 3\n  a: blt 90 10 ; another\n", parser.parse(code)) == [
-    Profile { calls: 3, exits: [Exits { total: 100, held: 90 }, none, none] },
-    Profile { calls: 0, exits: [none] },
-    Profile { calls: 0, exits: [none, none, none, none] },
+    Profile { is_listed: true, calls: 3, exits: [Exits { total: 100, held: 90 }, none, none] },
+    Profile { is_listed: false, calls: 0, exits: [none] },
+    Profile { is_listed: false, calls: 0, exits: [none, none, none, none] },
   ]
 }
 

@@ -12,7 +12,11 @@ pub data Block {
   is_dead_end: Bool = false,  // It calls a function that can't return, so never gets to its ending.
 }
 
-pub data Call { block: BlockId, callee: Str }
+pub data Call {
+  block: BlockId,
+  callee: Str,
+  is_cut_off: Bool = false,  // It comes after a call that can't return, in the same block.
+}
 
 // The blocks are in their written order, and the first `hot_count` of them are in the hot area.
 pub data Function {

@@ -16,9 +16,10 @@ pub fn of(program: Program, profiles: [Profile]) -> Rewrite {
   require profiles.size == program.functions.size
   claim result.keeps_the_rules(program, profiles)
 
+  ran = coverage.of(program, profiles)
   var layouts = List<Layout>(), rows = List<Row>()
   for position, function in program.functions {
-    (chosen, row) = lay_out(function, profiles[position])
+    (chosen, row) = lay_out(function, profiles[position], ran[position])
     layouts.push(chosen)
     rows.push(row)
   }
@@ -32,6 +33,7 @@ pub spec fn Rewrite.keeps_the_rules(self, program: Program, profiles: [Profile])
   profiles.size == size
     and @layouts.size == size
     and @rows.size == size
+    and is_split_by_what_ran(@layouts, program, profiles)
     and every position, function in program.functions {
       does_the_same(function, @layouts[position])
         and follows_the_profile(function, profiles[position], @layouts[position], @rows[position])
@@ -47,8 +49,18 @@ spec fn does_the_same(function: Function, chosen: Layout) -> Bool {
     and chosen.starts_at_entry()
 }
 
-// For any counts, the cold area has just the blocks that never ran, and the row measures the
-// function as it was read and the chosen layout by the same traffic.
+// For any counts and any gaps, the hot area has just the blocks that count as having run.
+spec fn is_split_by_what_ran(layouts: [Layout], program: Program, profiles: [Profile]) -> Bool {
+  opaque
+  any ran: List<List<Bool>> {
+    coverage.is_what_ran(ran, program, profiles)
+      and ran.size == layouts.size
+      and every position, chosen in layouts { chosen.is_split_by(ran[position]) }
+  }
+}
+
+// For any counts, the row measures the function as it was read and the chosen layout by the same
+// traffic.
 spec fn follows_the_profile(
   function: Function,
   profile: Profile,
@@ -63,11 +75,9 @@ spec fn follows_the_profile(
       written.is_as_written(function) and row.before.hot_bytes == written.hot_bytes(function)
     })
     and any counts: List<Traffic> {
-      ran = counts.map(block => block.has_run)
       traffic.describes(counts, function)
         and traffic.has_listed_counts(counts, profile)
-        and coverage.is_what_ran(ran, function, profile)
-        and chosen.is_split_by(ran)
+        and chosen.is_split_by(counts.map(block => block.has_run))
         and row.before.taken_jumps == cost.jumps_as_written(function, counts)
         and row.after.taken_jumps
           == cost.jumps_in(counts, chosen.hot) + cost.jumps_in(counts, chosen.cold)
@@ -75,25 +85,28 @@ spec fn follows_the_profile(
 }
 
 // If the profile is exact, the row has the jumps that those calls take before and after, and the
-// cold area has just the blocks that they never visit. This uses none of the code that counts.
+// cold area has just the blocks that they never visit, though an unlisted function may stay hot.
+// This uses none of the code that counts.
 spec fn matches_real_calls(function: Function, profile: Profile, chosen: Layout, row: Row) -> Bool {
   opaque
   every visits: List<Visit> {
     if gave(visits, function, profile) {
       row.before.taken_jumps == visits.count(visit => visit.jumps(function))
         and row.after.taken_jumps == chosen.jumps_during(visits)
-        and chosen.hot.all(placed => visits_to(visits, placed.block) > 0)
+        and (not profile.is_listed or chosen.hot.all(placed => visits_to(visits, placed.block) > 0))
         and chosen.cold.all(placed => visits_to(visits, placed.block) == 0)
     }
   }
 }
 
-fn lay_out(function: Function, profile: Profile) -> (Layout, Row) {
+fn lay_out(function: Function, profile: Profile, ran: [Bool]) -> (Layout, Row) {
+  proved require coverage.explains(ran, function, profile)
+  claim result.0.is_split_by(ran)
   claim does_the_same(function, result.0)
   claim follows_the_profile(function, profile, result.0, result.1)
   claim matches_real_calls(function, profile, result.0, result.1)
 
-  counts = traffic.of(function, profile, coverage.in_function(function, profile))
+  counts = traffic.of(function, profile, ran)
   chosen = optimizer.best_layout(function, counts)
   written = layout.as_written(function)
   proof cost.written_layout_costs(function, counts, written)

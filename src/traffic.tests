@@ -8,10 +8,8 @@ import ./samples
 // Returns the traffic of each of the program's functions.
 fn traffic_in(program: Program, counts: Str) -> List<List<Traffic>> {
   counted = profiles.parse(counts, program)
-  List.filled_by(counted.size, position => {
-    function = program.functions[position]
-    of(function, counted[position], coverage.in_function(function, counted[position]))
-  })
+  ran = coverage.of(program, counted)
+  List.filled_by(counted.size, at => of(program.functions[at], counted[at], ran[at]))
 }
 
 // Returns the exits of each block of one function, or none if it never ran. A `/` is a line break.

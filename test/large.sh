@@ -1,5 +1,5 @@
 #!/bin/sh
-# Lays out a million blocks in each of four shapes, and checks totals that were worked out by hand.
+# Lays out a million blocks in each of several ways, and checks totals that were worked out by hand.
 # A step that took quadratic time would never finish. It runs in an empty folder.
 set -eu
 
@@ -50,7 +50,8 @@ awk -v blocks="$blocks" 'BEGIN {
 echo "fn f 7" > jumps.profile
 check jumps $((7 * (blocks + 1))) 0 $((4 * (blocks + 2))) 4
 
-# Two chains of calls. Only the last function of each shows whether the others can return.
+# Two chains of calls. Only the last function of each shows whether the others can return. It isn't
+# listed, but stays hot.
 n=$((blocks / 4))
 awk -v n="$n" 'BEGIN {
   for (i = 0; i < n; i++) {
@@ -60,4 +61,22 @@ awk -v n="$n" 'BEGIN {
   }
   print "fn ret" n "\na:\n  ret\nfn halt" n "\na:\n  halt"
 }' > calls.s
-check calls $((3 * n)) 0 $((24 * n + 8)) $((16 * n))
+check calls $((3 * n)) 0 $((24 * n + 8)) $((16 * n + 8))
+
+# The same, with only the first function of each listed.
+cp calls.s gaps.s
+printf 'fn ret0 3\nfn halt0 5\n' > gaps.profile
+check gaps 3 0 $((24 * n + 8)) $((16 * n + 8))
+
+# The one huge function, with none of its branches listed.
+cp huge.s open.s
+echo "fn f0 100" > open.profile
+check open 0 0 $((36 * n + 4)) $((36 * n + 4))
+
+# The path of jumps, with every one listed.
+cp jumps.s left.s
+awk -v blocks="$blocks" 'BEGIN {
+  print "fn f 7\nstart: left 7"
+  for (i = 1; i <= blocks; i++) print "b" i ": left 2"
+}' > left.profile
+check left $((7 + 2 * blocks)) 0 $((4 * (blocks + 2))) 4
