@@ -192,3 +192,10 @@ test "an unlisted function stays hot if a block that ran calls it" with scenario
       == "{caller}/{f}/{g}/{die}/cold//{quiet}/{late}/"
   })
 }
+
+test "a count that has no space before it is refused" with scenarios {
+  with_tool(() => {
+    message = "2:14: expected a space or a tab before this count"
+    expect_refusal(checked + check, "fn main 1000/  a: beq 1000-0/", message)
+  })
+}
