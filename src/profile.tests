@@ -118,6 +118,26 @@ test "a mistake on any line of a profile is refused at that line" (seed: u32) {
   }
 }
 
+test "any count is accepted after spaces or tabs, and refused after anything else" (seed: u32) {
+  given = samples.sample(seed)
+  program = parser.parse(given.text)
+  var rng = random.new(seed)
+  for index, line in given.profile.lines() {
+    words = line.words().list()
+    at = 2 + rng.below(words.size - 2)
+    count = ["0", "-0", "-00", "7"][rng.below(4)]
+    for gap in [" ", "\t", " \t ", "", ",", ":", "+", "\r", "\u{a0}"] {
+      edited = "{words[..at].join(" ")}{gap}{count} {words[at + 1..].join(" ")}"
+      counts = samples.with_line(given.profile, index, edited)
+      if gap is " " | "\t" | " \t " {
+        expect parse(counts, program) succeeds
+      } else {
+        expect parse(counts, program) fails error and error.line == index + 1
+      }
+    }
+  }
+}
+
 test "no line of a profile can hide behind a CR" (seed: u32) {
   given = samples.sample(seed)
   program = parser.parse(given.text)
