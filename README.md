@@ -64,7 +64,7 @@ function can have one part in each area. Names are made of ASCII letters, digits
 
 A branch can be listed by its opposite condition, as in `start: bge 97 3`, and `left` fits a block
 whether it jumps or runs on, so the same profile also fits the new program. `left` is refused for a
-block with a branch, a `ret` or a `halt`.
+block with a branch, a `ret` or a `halt`. Each count needs a space or a tab before it.
 
 **A listed 0 is believed,** so a way that's listed with 0 can go cold even if sampling only missed
 it. But what isn't listed stays hot if a block that ran leads straight to it:

@@ -116,7 +116,12 @@ fn read_branch(
 
 // Reads a count, and adds it to its function's total.
 fn read_count(edit reader: Reader, edit total: Count) -> Count {
+  is_set_apart = reader.is_at_blank()
   (number, at) = reader.number()
+  if not is_set_apart {
+    fail reader.error(at, "expected a space or a tab before this count")
+  }
+
   count = Count.of(number) else fail reader.error(at, "a count can't be negative")
   total = total.checked_add(count)
     else fail reader.error(at, "this function's counts add up to more than 2^63 - 1")

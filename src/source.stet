@@ -63,6 +63,8 @@ pub fn Reader.number(edit self) -> (Int, Size) {
   (number, at)
 }
 
+pub fn Reader.is_at_blank(self) -> Bool { @scanner.peek_byte() is some(next) and blanks.has(next) }
+
 // Returns true if the word that was just read is a label, and then passes over its colon.
 pub fn Reader.eat_colon(edit self) -> Bool { @scanner.eat(":") }
 
