@@ -1,8 +1,11 @@
 // Works out which blocks count as having run. A listed 0 is believed, but what isn't listed ran if
 // a block that ran leads straight to it.
+part proofs/coverage
+
 import ./machine { BlockId }
 import ./profile { Exits, Profile }
 import ./program { Call, Function, Program }
+import ./runs { Visit, agrees_with, are_whole_calls, endings_of, gave, times_held, visits_to }
 
 // The marks are on just the blocks that count as having run. For any profile, only one list fits.
 pub spec fn is_what_ran(marks: [List<Bool>], program: Program, profiles: [Profile]) -> Bool {
@@ -19,23 +22,32 @@ spec fn explains_program(marks: [List<Bool>], program: Program, profiles: [Profi
     and profiles.size == program.functions.size
     and every position, function in program.functions {
       explains(marks[position], function, profiles[position])
-        and every call in function.calls { explains_call(marks, position, call, program, profiles) }
+        and has_its_calls(marks, position, function.calls, program, profiles)
     }
 }
 
 // If a marked block gets to a call of an unlisted function, that function's entry is marked.
-spec fn explains_call(
+spec fn has_its_calls(
   marks: [List<Bool>],
   caller: Int,
-  call: Call,
+  calls: [Call],
   program: Program,
   profiles: [Profile],
 ) -> Bool {
-  if marks.get(caller)?.get(call.block) == true
-      and not call.is_cut_off
-      and program.names.get(call.callee) is some(callee)
-      and profiles.get(callee)?.is_listed == false {
-    marks.get(callee)?.first() == true
+  every call in calls {
+    if marks.get(caller)?.get(call.block) == true
+        and not call.is_cut_off
+        and program.names.get(call.callee) is some(callee)
+        and profiles.get(callee)?.is_listed == false {
+      marks.get(callee)?.first() == true
+    }
+  }
+}
+
+// No block is marked that this function's own profile doesn't call for.
+pub spec fn has_none_extra(marks: [Bool], function: Function, profile: Profile) -> Bool {
+  every others: List<Bool> {
+    if explains(others, function, profile) { is_within(marks, others) }
   }
 }
 
@@ -81,6 +93,11 @@ spec fn has_every_way(marks: [Bool], function: Function, id: BlockId) -> Bool {
 pub fn of(program: Program, profiles: [Profile]) -> List<List<Bool>> {
   require profiles.size == program.functions.size
   claim is_what_ran(result, program, profiles)
+  claim every position, profile in profiles {
+    if profile.is_listed {
+      has_none_extra(result[position], program.functions[position], profile)
+    }
+  }
 
   var ran = List.filled_by(profiles.size, position => {
     in_function(program.functions[position], profiles[position], is_called: false)
@@ -88,7 +105,22 @@ pub fn of(program: Program, profiles: [Profile]) -> List<List<Bool>> {
 
   var callers = List<Size>.filled_by(profiles.size, position => position)
   while callers.pop() is some(caller) {
-    for call in program.functions[caller].calls {
+    invariant is_on_the_way(ran, program, profiles)
+    invariant every position, function in program.functions {
+      callers.has(position) or has_its_calls(ran, position, function.calls, program, profiles)
+    }
+
+    for at, call in program.functions[caller].calls {
+      invariant is_on_the_way(ran, program, profiles)
+      invariant every position, function in program.functions {
+        callers.has(position)
+          or position == caller
+          or has_its_calls(ran, position, function.calls, program, profiles)
+      }
+
+      invariant callers.has(caller)
+        or has_its_calls(ran, caller, program.functions[caller].calls[..at], program, profiles)
+
       if call.is_cut_off or not ran[caller][call.block] { continue }
       callee = program.names.get(call.callee) else continue
       if profiles[callee].is_listed or ran[callee][0] { continue }
@@ -112,6 +144,12 @@ fn in_function(function: Function, profile: Profile, is_called: Bool) -> List<Bo
 
   var reached = List<BlockId>()
   for id, listed in profile.exits {
+    invariant every each in 0..profile.exits.size {
+      reached.has(each) == (each < id and is_counted(profile, each))
+    }
+
+    invariant reached.all(each => each < id)
+
     if listed is some(exits) and exits.total > 0 { reached.push(id) }
   }
 
@@ -120,6 +158,22 @@ fn in_function(function: Function, profile: Profile, is_called: Bool) -> List<Bo
 
   var ran = List.filled(function.blocks.size, false)
   while reached.pop() is some(id) {
+    invariant ran.size == function.blocks.size
+    invariant if is_called or profile.calls > 0 or ran.has(true) or not reached.is_empty() {
+      is_found(ran, reached, 0)
+    }
+
+    invariant every each in 0..ran.size {
+      (not is_counted(profile, each) or is_found(ran, reached, each))
+        and (not ran[each] or has_found_ways(ran, reached, function, profile, each))
+    }
+
+    invariant every others: List<Bool> {
+      if explains(others, function, profile) and (others[0] or not is_called) {
+        is_within(ran, others) and reached.all(each => others.get(each) == true)
+      }
+    }
+
     if ran[id] { continue }
     ran[id] = true
     is_open = profile.is_open(function, id)

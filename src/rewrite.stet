@@ -6,7 +6,7 @@ import ./optimizer
 import ./profile { Profile }
 import ./program { Function, Program }
 import ./report { Row }
-import ./runs { Visit, gave, visits_to }
+import ./runs { Visit, agrees_with, gave, visits_to }
 import ./traffic { Traffic }
 
 // Both lists have an item for each of the program's functions.
@@ -38,6 +38,7 @@ pub spec fn Rewrite.keeps_the_rules(self, program: Program, profiles: [Profile])
       does_the_same(function, @layouts[position])
         and follows_the_profile(function, profiles[position], @layouts[position], @rows[position])
         and matches_real_calls(function, profiles[position], @layouts[position], @rows[position])
+        and survives_gaps(function, profiles[position], @layouts[position])
     }
 }
 
@@ -99,9 +100,22 @@ spec fn matches_real_calls(function: Function, profile: Profile, chosen: Layout,
   }
 }
 
+// However many blocks an exact profile leaves out, none that really ran goes cold, so long as the
+// function has a hot part at all.
+spec fn survives_gaps(function: Function, profile: Profile, chosen: Layout) -> Bool {
+  opaque
+  every visits: List<Visit> {
+    if agrees_with(visits, function, profile) and not chosen.hot.is_empty() {
+      chosen.cold.all(placed => visits_to(visits, placed.block) == 0)
+    }
+  }
+}
+
 fn lay_out(function: Function, profile: Profile, ran: [Bool]) -> (Layout, Row) {
   proved require coverage.explains(ran, function, profile)
+  proved require not profile.is_listed or coverage.has_none_extra(ran, function, profile)
   claim result.0.is_split_by(ran)
+  claim survives_gaps(function, profile, result.0)
   claim does_the_same(function, result.0)
   claim follows_the_profile(function, profile, result.0, result.1)
   claim matches_real_calls(function, profile, result.0, result.1)
@@ -114,6 +128,24 @@ fn lay_out(function: Function, profile: Profile, ran: [Bool]) -> (Layout, Row) {
     written.jumps_during(visits) == visits.count(visit => visit.jumps(function))
   } by {
     cost.written_layout_jumps(function, written, visits)
+  }
+
+  prove every visits: List<Visit> {
+    if agrees_with(visits, function, profile) and ran[0] {
+      every visit in visits { ran[visit.block] }
+    }
+  } by {
+    coverage.misses_no_visit(ran, function, profile, visits)
+  }
+
+  prove every visits: List<Visit> {
+    if gave(visits, function, profile) {
+      every id, has_run in ran {
+        has_run == (visits_to(visits, id) > 0) or (has_run and not profile.is_listed)
+      }
+    }
+  } by {
+    coverage.marks_just_the_visits(ran, function, profile, visits)
   }
 
   row = Row {

@@ -48,18 +48,19 @@ pub spec fn are_whole_calls(visits: [Visit], function: Function) -> Bool {
 // The profile has the exact counts of these calls. It lists each branch that they got to, and each
 // block that cut one short, unless that block is a dead end or would have stopped anyway.
 pub spec fn gave(visits: [Visit], function: Function, profile: Profile) -> Bool {
-  agrees_with(visits, function, profile) and every visit in visits {
-    profile.exits[visit.block] is not none
-      or function.blocks[visit.block].is_dead_end
-      or function.leads(visit.block) is some(:stop)
-      or (function.leads(visit.block) is some(:go(_)) and not visit.is_cut_short)
-  }
+  agrees_with(visits, function, profile)
+    and profile.calls == visits.count(visit => visit.step(function) is :stops)
+    and every visit in visits {
+      profile.exits[visit.block] is not none
+        or function.blocks[visit.block].is_dead_end
+        or function.leads(visit.block) is some(:stop)
+        or (function.leads(visit.block) is some(:go(_)) and not visit.is_cut_short)
+    }
 }
 
-// Whatever the profile lists is an exact count of these calls. It may leave out any block.
+// Each block that the profile lists has the exact counts of these calls. It may leave out any.
 pub spec fn agrees_with(visits: [Visit], function: Function, profile: Profile) -> Bool {
   are_whole_calls(visits, function)
-    and profile.calls == visits.count(visit => visit.step(function) is :stops)
     and profile.exits.size == function.blocks.size
     and every id, listed in profile.exits {
       if listed is some(exits) {

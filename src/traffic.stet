@@ -132,13 +132,14 @@ fn count_arrivals(function: Function, profile: Profile) -> List<Count> {
 
     invariant every visits: List<Visit> {
       if gave(visits, function, profile) {
-        has_branches_up_to(arrivals, visits, function, profile.calls, at)
+        has_counts_up_to(arrivals, visits, function, profile, at)
       }
     }
 
     spec earlier = arrivals
+    exit = function.exit(at)
     if profile.exits[at] is some(exits) {
-      match function.exit(at) {
+      match exit {
         :stop => {}
         :go(target) => arrivals[target] += exits.total
         :fork(_, if_held, if_not) => {
@@ -150,10 +151,10 @@ fn count_arrivals(function: Function, profile: Profile) -> List<Count> {
 
     prove every visits: List<Visit> {
       if gave(visits, function, profile) {
-        has_branches_up_to(arrivals, visits, function, profile.calls, at + 1)
+        has_counts_up_to(arrivals, visits, function, profile, at + 1)
       }
     } by {
-      one_more_branch(earlier, arrivals, visits, function, profile, at)
+      one_more_block(earlier, arrivals, visits, function, profile, at)
     }
   }
 
