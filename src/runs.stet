@@ -58,6 +58,30 @@ pub spec fn gave(visits: [Visit], function: Function, profile: Profile) -> Bool 
     }
 }
 
+// Rule 6 of NOTES.md: it's enough to list every branch, and every block that makes a call and then
+// jumps or runs on, whichever calls didn't come back.
+pub proof fn full_profile_is_enough(visits: [Visit], function: Function, profile: Profile) {
+  require function.is_well_formed(), agrees_with(visits, function, profile)
+  require profile.calls == visits.count(visit => visit.step(function) is :stops)
+  require every visit in visits {
+    not visit.is_cut_short or makes_a_call(function, visit.block)
+  }
+
+  require every id, listed in profile.exits {
+    match function.leads(id) {
+      some(:fork(_, _, _)) => listed is not none
+      some(:go(_)) => listed is not none or not makes_a_call(function, id)
+      none | some(:stop) => true
+    }
+  }
+
+  claim gave(visits, function, profile)
+}
+
+spec fn makes_a_call(function: Function, id: BlockId) -> Bool {
+  function.calls.any(call => call.block == id)
+}
+
 // Each block that the profile lists has the exact counts of these calls. It may leave out any.
 pub spec fn agrees_with(visits: [Visit], function: Function, profile: Profile) -> Bool {
   are_whole_calls(visits, function)
