@@ -144,12 +144,6 @@ fn in_function(function: Function, profile: Profile, is_called: Bool) -> List<Bo
 
   var reached = List<BlockId>()
   for id, listed in profile.exits {
-    invariant every each in 0..profile.exits.size {
-      reached.has(each) == (each < id and is_counted(profile, each))
-    }
-
-    invariant reached.all(each => each < id)
-
     if listed is some(exits) and exits.total > 0 { reached.push(id) }
   }
 
@@ -158,7 +152,6 @@ fn in_function(function: Function, profile: Profile, is_called: Bool) -> List<Bo
 
   var ran = List.filled(function.blocks.size, false)
   while reached.pop() is some(id) {
-    invariant ran.size == function.blocks.size
     invariant if is_called or profile.calls > 0 or ran.has(true) or not reached.is_empty() {
       is_found(ran, reached, 0)
     }

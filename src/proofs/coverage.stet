@@ -69,29 +69,7 @@ proof fn is_marked_at(
   decreases at
   claim marks[visits[at].block]
 
-  if at > 0 {
-    is_marked_at(marks, function, profile, visits, at - 1)
-    if visits[at - 1].step(function) is :goes_to(target) {
-      step_is_counted(visits, function, visits[at - 1], target)
-    }
-  }
-}
-
-// A visit that goes on takes one of its block's ways out, and adds to that way's count.
-proof fn step_is_counted(visits: [Visit], function: Function, visit: Visit, target: BlockId) {
-  require visits.has(visit),
-    visit.step(function) == :goes_to(target),
-    function.leads(visit.block) is not none
-  claim not visit.is_cut_short and endings_of(visits, visit.block) > 0
-  claim match function.leads(visit.block) {
-    none | some(:stop) => false
-    some(:go(only)) => target == only
-    some(:fork(comparison, if_held, if_not)) => {
-      held = times_held(visits, visit.block, comparison)
-      (target == if_held and held > 0)
-        or (target == if_not and held < endings_of(visits, visit.block))
-    }
-  }
+  if at > 0 { is_marked_at(marks, function, profile, visits, at - 1) }
 }
 
 // With exact counts, the marks are on just the blocks that really ran.
