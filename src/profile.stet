@@ -22,7 +22,12 @@ pub fn Profile.is_open(self, function: Function, id: BlockId) -> Bool {
 // Returns the block that's taken to run after this one every time, if there is one. That's only an
 // estimate, so a block that's listed has none.
 pub fn Profile.onward(self, function: Function, id: BlockId) -> BlockId? {
-  if @exits.get(id) is some(none) { function.onward(id) } else { none }
+  if not @is_open(function, id) { return none }
+  if function.blocks[id].ending.exit(function.next(id)) is some(:go(target)) {
+    target
+  } else {
+    none
+  }
 }
 
 // Returns a profile for each of the program's functions, which has no counts if it wasn't listed.

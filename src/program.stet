@@ -45,16 +45,6 @@ pub fn Function.exit(self, id: BlockId) -> Exit {
   @blocks[id].ending.exit(@next(id)) else panic("the parser refuses a block that can run off")
 }
 
-// Returns the block that always runs after this one, if there is one and no branch chooses it.
-pub fn Function.onward(self, id: BlockId) -> BlockId? {
-  block = try @blocks.get(id)
-  if not block.is_dead_end and block.ending.exit(@next(id)) is some(:go(target)) {
-    target
-  } else {
-    none
-  }
-}
-
 // Each label names just one block, and every block stops or leads to blocks of this function.
 pub spec fn Function.is_well_formed(self) -> Bool {
   every id, block in @blocks {
