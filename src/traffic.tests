@@ -68,6 +68,12 @@ test "both ways of an unlisted branch ran, to any depth, and that adds to no cou
   expect exits(code, "fn f 0") == [none, none, none, none, none, none]
 }
 
+test "only a block that ran, isn't listed and isn't a dead end offers every way to the chains" {
+  code = "fn f/a:/beq r1, r2, d/b:/c:/call die/jmp e/d:/jmp f/e:/jmp a/f:/ret/fn die/a:/halt"
+  blocks = traffic_in(parser.parse(code.replace("/", "\n")), "fn f 1\nd: left 0")[0]
+  expect blocks.map(block => block.takes_every_way) == [true, true, false, false, false, false]
+}
+
 test "the counts are those of a real run" (seed: u32) {
   sample = samples.sample(seed)
   program = parser.parse(sample.text)
