@@ -73,7 +73,7 @@ it. But what isn't listed stays hot if a block that ran leads straight to it:
 - If a block that ran calls a function that isn't listed at all, that function's entry counts as
   having run. A call that comes after one that can't return, in the same block, doesn't count.
 
-That carries on to any depth, and adds to no count.
+That carries on to any depth, and adds to no count, so the report has no jumps for those ways.
 
 **`left` is optional, but without it a block's count is only an estimate.** The block is taken to
 have been left as often as it was reached, or never if it calls a function that can't return. A loop
@@ -87,18 +87,20 @@ The tool reads text into blocks and counts, chooses a layout for each function, 
 **Proved of the layouts and the report's rows,** for any blocks and any counts (src/rewrite.stet):
 - Whatever is in the registers, each block leads to the same block as before, and the function
   starts at the same block. Each block is placed exactly once.
-- The hot area has just the blocks that a count leads to or from, the entry of a function that has
-  any count, and whatever those go on to with no branch, short of a call that never returns. The
-  cold area has all the others. If a profile has gaps, some of those may have run (see NOTES.md).
+- The hot area has just the blocks that count as having run: those that a count leads to or from,
+  the entry of a function that has any count above 0, and whatever the two rules for gaps add to
+  those. The cold area has all the others.
+- If a function's listed blocks have the exact counts of some calls, then whichever blocks are left
+  out, none that those calls visit is cold, unless the whole function is.
 - A function's taken jumps, as the report counts them, don't rise.
 - Its row has its name, and the taken jumps and hot bytes of the function as it was read and of the
   layout that's passed on to be written.
-- Say that the profile has the exact counts of some calls, each of which got to a `ret`, a `halt` or
-  a call of a function that was found never to return. Then the row has the very jumps that those
-  calls take, before and after, and the cold area has just the blocks that they never visit. For any
-  other profile, how often a block with no branch was left is an estimate, which is only tested, and
-  the row's jumps rest on it. That includes an exact profile of runs that halted inside a function
-  that can also return. There the real jumps can rise, though the report's don't.
+- Say that the profile has the exact counts of a function's calls, of each of its branches, and of
+  each of its blocks that makes a call and then jumps or runs on. Then wherever the runs halted, the
+  row has the very jumps that those calls take, before and after, and the cold area has just the
+  blocks that they never visit. A branch that they never reach needn't be listed, nor need a block
+  with no branch whose calls all came back, or one that calls a function that was found never to
+  return. For any other profile, the row's jumps rest on estimates, which are only tested.
 
 **Proved of the text,** in parts that aren't joined up:
 - In a program that's accepted, no two blocks of a function have the same label, each branch and
@@ -111,21 +113,24 @@ The tool reads text into blocks and counts, chooses a layout for each function, 
 output, after both inputs have been accepted and the output has been found to be neither of them.
 
 **Where the proofs stop.** They're about runs that don't panic, and don't show that a run ends.
-They take the machine to be what src/machine.stet, src/runs.stet, `Function.next` and
-`Function.onward` say it is. Indexes and sums that aren't proved safe are checked at run time.
+They take the machine to be what src/machine.stet, src/runs.stet and `Function.next` say it is.
+Indexes and sums that aren't proved safe are checked at run time.
 
 **Only tested:**
-- That the blocks, their instruction counts and the profile's counts are the ones in the text, that
-  a valid file is accepted, and that any other mistake is refused, at the right line.
-- Finding the functions that never return. A mistake there could spoil the counts, but not what the
-  program does.
+- That the blocks, their instruction counts, their calls and the profile's counts are the ones in
+  the text, that a valid file is accepted, and that any other mistake is refused, at its line.
+- Finding the functions that never return, and the calls that come after a call of one. A mistake
+  there could spoil the counts or which blocks are hot, but not what the program does.
+- That a function which ran stays hot when an exact profile leaves it out. The proof covers each
+  step from a hot block to what it calls, but doesn't follow a real run from one function to
+  another.
 - Putting the functions' parts together into a file, and that this text means what the layouts do.
 - The report's table, with its totals and percentages.
 - That the chains save any jumps. They're compared with a plain version, and so are the estimates.
 - That the output file is written whole or not at all.
 
 An emulator that shares no code with the tool runs random programs before and after. They use every
-instruction and register, recursion, calls that never return, odd names and untidy spacing. The
-tests compare the blocks visited, the output, each block's exact text, the jumps really taken, the
-hot bytes and which blocks are cold. Each condition is also tried on each pair of registers, flipped
-and not.
+instruction and register, recursion, calls that never return or sometimes halt, odd names and untidy
+spacing. The tests compare the blocks visited, the output, each block's exact text, the jumps really
+taken, the hot bytes and which blocks are cold, and they leave lines out of the profiles at random.
+Each condition is also tried on each pair of registers, flipped and not.
