@@ -15,8 +15,14 @@ None.
 6. If my profile exactly counts every function, every branch, and every block that makes a call and
    then jumps or runs on, then wherever the runs halted, the report's jumps are the real ones, no
    function's rise, and the cold area has just the blocks that never ran.
-7. A program or profile with a mistake in it is refused, with the line at fault, and none of my
-   files is damaged.
+7. A program, profile or input with a mistake in it is refused before anything runs, with the line
+   at fault, and none of my files is damaged.
+8. A recorded profile always fits its program. Laid out by it, however the runs ended, the report's
+   jumps before and after are just those that the old and new programs take on those runs, and the
+   cold area has just the blocks that no run entered.
+9. On any input and limit, the old and new programs write the same numbers, and end the same way
+   after the same number of blocks.
+10. A recording that fails changes no file.
 
 ## Other rules
 - The spec's "size of the busy code" is the bytes of the hot area. Blocks that never ran count for
@@ -48,3 +54,10 @@ None.
 - The output can't be one of the inputs.
 - In the report, `=` means no change, and `new` means a rise from 0. A name of more than 80
   characters is shown whole, but its row isn't lined up with the others.
+- `record` is the command only as the first argument.
+- An input's numbers are written as a program's are, so one may have leading zeros, but no `+`.
+- A run's start isn't one of the 1,000,000 calls that may be waiting to return.
+- A store of 0 counts toward the 10,000,000 addresses, and a load doesn't. Each run counts afresh.
+- A call that faults does so even if it would have entered the last block that the limit allows.
+- A recording saves its profile last. So if what it prints is lost, it fails and saves nothing, and
+  a profile that can't be written may only be found out after the runs.
