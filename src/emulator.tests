@@ -14,8 +14,11 @@ pub fn Line.is_branch(self) -> Bool { @words.first() is some(word) and condition
 
 pub fn Line.names_a_block(self) -> Bool { @is_branch() or @words.first() == "jmp" }
 
+// A fault has the index of its line.
+pub type End = halt | ret | limit | fault(Size)
+
 pub data Run {
-  finished: Bool = false,
+  end: End = :limit,
   visited: List<Place> = [],
   exits: Map<Place, Int> = Map(),  // How often control went from each block to a block.
   output: List<Int> = [],
@@ -68,8 +71,10 @@ pub fn Block.listed_by(self) -> Text? {
   if @has("ret") or @has("halt") { none } else { "left" }
 }
 
-// Runs `main` until it halts or has entered `max_blocks` blocks. `in` gives 0 after the input ends.
-pub fn run(text: Str, input: [Int], max_blocks: Int) -> Run {
+pub data Setup { entry: Text = "main", max_calls: Int = 1_000_000, max_addresses: Int = 10_000_000 }
+
+// Runs the program until it stops, faults or has entered `max_blocks` blocks.
+pub fn run(text: Str, input: [Int], max_blocks: Int, setup: Setup = Setup {}) -> Run {
   lines = lines_of(text)
   var labels = Map<Place, Int>(), entries = Map<Text, Int>()
   for at, line in lines {
@@ -77,17 +82,26 @@ pub fn run(text: Str, input: [Int], max_blocks: Int) -> Run {
     _ = entries.get_or_insert(line.function, at)
   }
 
-  var seen = Run {}, state = State {}, returns = List<Int>(), at = entries["main"]
-  seen.calls.increment("main")
+  var seen = Run {}, state = State {}, returns = List<Int>(), at = entries[setup.entry]
+  seen.calls.increment(setup.entry)
   while seen.visited.size < max_blocks {
     line = lines[at]
     place: Place = (line.function, line.label)
     words = line.words
+    is_fault = match words.first() else "" {
+      "div" | "rem" => state.value(words[3]) == 0
+      "call" => not entries.has(words[1]) or returns.size == setup.max_calls
+      "store" =>
+        not state.memory.has(state.value(words[1])) and state.memory.size == setup.max_addresses
+      else => false
+    }
+
+    if is_fault { return Run { ..seen, end: :fault(line.index) } }
     var target: Text? = none
     match words.first() else "" {
       "" => seen.visited.push(place)
-      "halt" => return Run { ..seen, finished: true }
-      "ret" => at = returns.pop() else return Run { ..seen, finished: true }
+      "halt" => return Run { ..seen, end: :halt }
+      "ret" => at = returns.pop() else return Run { ..seen, end: :ret }
       "call" => {
         seen.calls.increment(words[1])
         returns.push(at)
@@ -201,15 +215,14 @@ fn State.execute(edit self, words: [Text], input: [Int]) {
   @registers[words[1]] = value
 }
 
-// README.md leaves overflow and division by 0 open. The tool never looks at what these instructions
-// do, so any fixed answer serves.
+// A quotient is worked out in 128 bits, where it always fits, and then wraps like any other result.
 fn calculate(mnemonic: Str, left: Int, right: Int) -> Int {
   match mnemonic {
     "add" => left +% right
     "sub" => left -% right
     "mul" => left *% right
-    "div" => left.checked_div(right) else 0
-    "rem" => if left.checked_div(right) is none { 0 } else { left % right }
+    "div" => Int.wrap(i128(left) / i128(right))
+    "rem" => Int(i128(left) % i128(right))
     "and" => left & right
     "or" => left | right
     "xor" => left ^ right
@@ -222,7 +235,7 @@ const example_profile: Str = embed "../examples/sum.profile"
 
 test "the example's profile comes from a real run" {
   seen = run(example, List.filled_by(1000, i => i + 1), 10_000)
-  expect seen.finished and seen.output == [500_500 + 16 * 62 * 63 / 2]
+  expect seen.end == :halt and seen.output == [500_500 + 16 * 62 * 63 / 2]
   expect example_profile.ends_with(seen.profile())
   expect seen.taken_jumps["main"] == 1000 + 1000 + 938 + 1000
 }
@@ -235,4 +248,15 @@ test "each instruction does what README.md says" {
 
   text.add("addi r3, r1, -1\nmov r4, r3\nstore r15, r4\nload r5, r15\nout r5\nhalt\n")
   expect run(text, [20], 2).output == [26, 14, 120, 3, 2, 4, 22, 18, 19]
+}
+
+test "a run ends by `halt`, `ret`, the limit or a fault" {
+  text = "fn main\na:\ncall f\nhalt\nfn f\na:\nin r1\nstore r1, r1\ndiv r1, r1, r1\nret\n"
+  expect run(text, [1], 3).end == :halt
+  expect run(text, [1], 3, Setup { entry: "f" }).end == :ret
+  expect run(text, [0], 2).end == :limit
+  expect run(text, [0], 3).end == :fault(8)
+  expect run(text, [1], 2, Setup { max_calls: 0 }).end == :fault(2)
+  expect run(text, [1], 3, Setup { max_addresses: 0 }).end == :fault(7)
+  expect run(text.replace("call f", "call g"), [1], 3).end == :fault(2)
 }

@@ -46,7 +46,7 @@ test "the new program does what the old one did, even on input that it wasn't pr
     before = emulator.run(given.text, input, max_blocks)
     after = emulator.run(written.text, input, max_blocks)
     expect after.visited == before.visited and after.output == before.output
-    expect after.finished == before.finished
+    expect after.end == before.end or (after.end is :fault(_) and before.end is :fault(_))
   }
 }
 

@@ -16,7 +16,7 @@ pub fn sample(seed: u32) -> Sample {
     text = random_program(edit rng, any_call_may_halt)
     input = random_input(edit rng)
     run = emulator.run(text, input, max_blocks)
-    if not run.finished { continue }
+    if run.end is not :halt | :ret { continue }
     profile = if any_call_may_halt { run.full_profile(text) } else { run.profile() }
     return Sample { text, input, run, profile }
   }
@@ -144,7 +144,7 @@ fn random_register(edit rng: random.Rng) -> Text { "r{rng.below(16)}" }
 
 fn random_instruction(edit rng: random.Rng) -> Text {
   [d, a, b] = List.filled_by(3, _ => random_register(edit rng)) else panic("three registers")
-  number = [0, 1, -3, 1000, Int.min_value(), Int.max_value()][rng.below(6)]
+  number = [0, 1, -1, -3, 1000, Int.min_value(), Int.max_value()][rng.below(7)]
   mnemonic =
     "add sub mul div rem and or xor addi li mov load store in".words().list()[rng.below(14)]
   match mnemonic {
@@ -152,6 +152,8 @@ fn random_instruction(edit rng: random.Rng) -> Text {
     "li" => "  li {d}, {number}\n"
     "mov" | "load" | "store" => "  {mnemonic} {d}, {a}\n"
     "in" => "  in {d}\n"
+    // Many registers hold 0, so few runs would get past a division if its divisor weren't set.
+    "div" | "rem" if rng.below(8) != 0 => "  li {b}, {number}\n  {mnemonic} {d}, {a}, {b}\n"
     else => "  {mnemonic} {d}, {a}, {b}\n"
   }
 }
