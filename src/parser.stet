@@ -1,24 +1,10 @@
 // Reads a program's text, in the format that README.md describes.
 import scan { ParseError }
 import ./dead_ends
+import ./instruction { Instruction, Operator }
 import ./machine { BlockId, Comparison, Condition, Ending, Register }
 import ./program { Block, Call, Function, Program }
 import ./source { Reader, Word }
-
-// The instructions that don't name a block. None of them can take a block's address, which is what
-// makes it safe to move blocks.
-type Operands = nothing | function | one | one_and_number | two | two_and_number | three
-
-table operands_of(mnemonic: Str) -> Operands? {
-  "add" or "sub" or "mul" or "div" or "rem" or "and" or "or" or "xor" => :three
-  "addi"                     => :two_and_number
-  "li"                       => :one_and_number
-  "mov" or "load" or "store" => :two
-  "in" or "out"              => :one
-  "call"                     => :function
-  "ret" or "halt"            => :nothing
-  else                       => none
-}
 
 // A function that may still get more blocks in the cold area. A label can be used before it's
 // defined, so until `link`, the targets in these blocks' endings are positions in `targets`.
@@ -84,6 +70,24 @@ pub fn parse(text: Str) -> Program fails ParseError {
   program
 }
 
+// Returns a block's instructions before its ending, each with its offset in the file. Laying out
+// doesn't need them, so `parse` only checks them, and they're read again here.
+pub fn instructions_of(block: Block) -> List<(Instruction, Size)> {
+  start = block.label.size + ":".size
+  var reader = Reader(block.text[start..]), instructions = List<(Instruction, Size)>()
+  {
+    while reader.start_line() is some(mnemonic) {
+      instruction =
+        read_operands(edit reader, mnemonic.text) else panic("the text stops before the ending")
+      instructions.push((instruction, block.at + start + mnemonic.at))
+    }
+  } catch _ {
+    panic("the block has been accepted once")
+  }
+
+  instructions
+}
+
 // Reads the blocks under a `fn` line. Returns the `fn` or `cold` that follows them, if there is
 // one.
 fn Draft.read_blocks(edit self, edit reader: Reader, take text: Str, name: Word) -> Word? {
@@ -128,6 +132,7 @@ fn Draft.add(edit self, block: OpenBlock, reader: Reader, text: Str) {
   @blocks.push(Block {
     label: label.text,
     text: text[label.at..block.text_end],
+    at: label.at,
     instruction_count: block.instruction_count,
     ending: block.ending,
     has_ret: block.has_ret,
@@ -184,17 +189,15 @@ fn OpenBlock.read_instruction(
     }
   } else if @ending is not :fall {
     fail reader.error(mnemonic.at, "the block has ended, so a label has to come next")
-  } else if operands_of(mnemonic.text) is some(operands) {
-    callee = read_operands(edit reader, operands)
+  } else if read_operands(edit reader, mnemonic.text) is some(instruction) {
     @text_end = reader.end_line()
     @instruction_count += 1
-    if mnemonic.text is "ret" | "halt" { @ending = :stop }
-    @has_ret = mnemonic.text == "ret"
-    return callee
+    if instruction is :ret | :halt { @ending = :stop }
+    @has_ret = instruction is :ret
+    if instruction is :call(callee) { return callee }
   } else if Condition.from_name(mnemonic.text) is some(condition) {
     left = read_register(edit reader)
-    reader.comma()
-    right = read_register(edit reader)
+    right = next_register(edit reader)
     reader.comma()
     @ending = :branch(Comparison { condition, left, right }, read_target(edit reader, edit targets))
   } else {
@@ -211,26 +214,54 @@ fn read_target(edit reader: Reader, edit targets: List<Word>) -> Size {
   targets.size - 1
 }
 
-// Returns the function that the operands name, if they name one.
-fn read_operands(edit reader: Reader, operands: Operands) -> Str? {
-  registers = match operands {
-    :nothing | :function => 0
-    :one | :one_and_number => 1
-    :two | :two_and_number => 2
-    :three => 3
-  }
+// Reads the rest of an instruction. Returns none for a branch, a jump or an unknown mnemonic.
+fn read_operands(edit reader: Reader, mnemonic: Str) -> Instruction? {
+  from reader
 
-  for position in 0..registers {
-    if position > 0 { reader.comma() }
-    _ = read_register(edit reader)
+  match mnemonic {
+    "li" => Instruction.li(read_register(edit reader), next_number(edit reader))
+    "mov" => Instruction.mov(read_register(edit reader), next_register(edit reader))
+    "addi" => Instruction.addi(
+      read_register(edit reader),
+      next_register(edit reader),
+      next_number(edit reader),
+    )
+    "load" => Instruction.load(read_register(edit reader), next_register(edit reader))
+    "store" => Instruction.store(read_register(edit reader), next_register(edit reader))
+    "in" => Instruction.input(read_register(edit reader))
+    "out" => Instruction.output(read_register(edit reader))
+    "call" => Instruction.call(reader.word("a function's name").text)
+    "ret" => Instruction.ret
+    "halt" => Instruction.halt
+    else => Instruction.calculate(
+      try operator_of(mnemonic),
+      read_register(edit reader),
+      next_register(edit reader),
+      next_register(edit reader),
+    )
   }
+}
 
-  if operands is :one_and_number | :two_and_number {
-    reader.comma()
-    _ = reader.number()
-  }
+table operator_of(mnemonic: Str) -> Operator? {
+  "add" => :add
+  "sub" => :sub
+  "mul" => :mul
+  "div" => :div
+  "rem" => :rem
+  "and" => :bit_and
+  "or"  => :bit_or
+  "xor" => :bit_xor
+  else  => none
+}
 
-  if operands is :function { reader.word("a function's name").text } else { none }
+fn next_number(edit reader: Reader) -> Int {
+  reader.comma()
+  reader.number().0
+}
+
+fn next_register(edit reader: Reader) -> Register {
+  reader.comma()
+  read_register(edit reader)
 }
 
 fn read_register(edit reader: Reader) -> Register {

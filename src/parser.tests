@@ -45,6 +45,29 @@ test "a program is split into functions, areas and blocks" {
   ]
 }
 
+test "a block's instructions are read with their operands and their offsets" {
+  cases: List<(Str, Instruction)> = [
+    ("li r1, -5", :li(1, -5)),
+    ("mov r1, r2", :mov(1, 2)),
+    ("xor r15,r0 , r7", :calculate(:bit_xor, 15, 0, 7)),
+    ("addi r3, r4, 9", :addi(3, 4, 9)),
+    ("load r5, r6", :load(5, 6)),
+    ("store r7, r8", :store(7, 8)),
+    ("in r9", :input(9)),
+    ("out r10", :output(10)),
+    ("call g", :call("g")),
+  ]
+
+  var text = "\u{feff}fn f\na:\nb: ; ret\n", expected = List<(Instruction, Size)>()
+  for (line, instruction) in cases {
+    expected.push((instruction, text.size + 1))
+    text.add("\t{line} ; halt\r\n\n")
+  }
+
+  text.add("  beq r1, r2, a\n  jmp b\n")
+  expect parse(text).functions[0].blocks.map(block => instructions_of(block)) == [[], expected]
+}
+
 test "lines may end in CR LF, and a program may be empty" {
   expect parse(sample.replace("\n", "\r\n")).functions[0].blocks.size == 5
   expect parse(each("", "; nothing\n\n", "cold")).functions.is_empty()

@@ -6,6 +6,7 @@ import ./machine { BlockId, Ending, Exit }
 pub data Block {
   label: Str,
   text: Str,
+  at: Size,  // The offset of `text` in the file.
   instruction_count: Size,
   ending: Ending,
   has_ret: Bool,
