@@ -1,10 +1,11 @@
-// Reads the lines and words that programs and profiles are made of.
+// Reads the lines and words that programs, profiles and inputs are made of.
 import scan
 
 const byte_order_mark = "\u{feff}"
 const blanks = ascii_set(" \t")
 const blanks_and_cr = ascii_set(" \t\r")
 const line_breaks = ascii_set("\r\n")
+const gap_starts = ascii_set(" \t\r\n;")
 const word_bytes = ascii_set_where(c => c is 'a'..='z' | 'A'..='Z' | '0'..='9' | '_' | '.' | '$')
 const digits = ascii_set("0123456789")
 
@@ -25,10 +26,15 @@ pub fn Reader.error(self, at: Size, message: Str) -> scan.ParseError {
 
 // Passes over blank lines and comments, and returns the next line's first word.
 pub fn Reader.start_line(edit self) -> Word? {
+  if @skip_gap() { @word("a word") } else { none }
+}
+
+// Passes over blanks, comments and line ends. Returns false if nothing else is left.
+pub fn Reader.skip_gap(edit self) -> Bool {
   loop {
     @skip_comment()
-    if @scanner.is_at_end() { return none }
-    if not @scanner.eat("\n") { return @word("a word") }
+    if @scanner.is_at_end() { return false }
+    if not @scanner.eat("\n") { return true }
   }
 }
 
@@ -64,6 +70,9 @@ pub fn Reader.number(edit self) -> (Int, Size) {
 }
 
 pub fn Reader.is_at_blank(self) -> Bool { @scanner.peek_byte() is some(next) and blanks.has(next) }
+
+// The end of the file counts as a gap too.
+pub fn Reader.is_at_gap(self) -> Bool { gap_starts.has(@scanner.peek_byte() else return true) }
 
 // Returns true if the word that was just read is a label, and then passes over its colon.
 pub fn Reader.eat_colon(edit self) -> Bool { @scanner.eat(":") }
