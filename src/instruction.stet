@@ -17,3 +17,19 @@ pub type Instruction =
   | call(Str)
   | ret
   | halt
+
+// Returns none for a division by 0.
+pub fn Operator.apply(self, left: Int, right: Int) -> Int? {
+  match self {
+    :add => left +% right
+    :sub => left -% right
+    :mul => left *% right
+    :div | :rem if right == 0 => none
+    // Only a division by -1 can overflow.
+    :div => if right == -1 { 0 -% left } else { left / right }
+    :rem => if right == -1 { 0 } else { left % right }
+    :bit_and => left & right
+    :bit_or => left | right
+    :bit_xor => left ^ right
+  }
+}

@@ -36,6 +36,21 @@ pub spec fn Comparison.holds(self, registers: Registers) -> Bool {
   }
 }
 
+pub fn Comparison.test(self, registers: Registers) -> Bool {
+  claim result == @holds(registers)
+
+  left = registers[@left]
+  right = registers[@right]
+  match @condition {
+    :beq => left == right
+    :bne => left != right
+    :blt => left < right
+    :bge => left >= right
+    :bgt => left > right
+    :ble => left <= right
+  }
+}
+
 pub fn Comparison.flipped(self) -> Comparison {
   claim every registers: Registers { result.holds(registers) != @holds(registers) }
 

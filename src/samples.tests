@@ -22,6 +22,17 @@ pub fn sample(seed: u32) -> Sample {
   }
 }
 
+// Returns a program that may not finish, and that may call a function which it lacks.
+pub fn any_program(edit rng: random.Rng) -> Text {
+  text = random_program(edit rng, rng.below(2) == 0)
+  calls = emulator.lines_of(text).filter(line => line.words.first() == "call")
+  if rng.below(4) != 0 { return text }
+  with_line(text, calls[rng.below(calls.size)].index, "  call elsewhere")
+}
+
+// Half of the limits are low enough to stop most runs.
+pub fn random_limit(edit rng: random.Rng) -> Int { 1 + rng.below([20, max_blocks][rng.below(2)]) }
+
 pub fn random_input(edit rng: random.Rng) -> List<Int> {
   List.filled_by(max_blocks, _ => rng.below(5))
 }
