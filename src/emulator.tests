@@ -176,6 +176,29 @@ pub fn Run.full_profile(self, program: Str) -> Text {
   text
 }
 
+// Adds up the runs. Lists every function, and every block that a run entered and that can be
+// listed.
+pub fn recorded_profile(program: Str, runs: [Run]) -> Text {
+  blocks = blocks_of(program)
+  var text = ""
+  for function in Set.of(lines_of(program).map(line => line.function)) {
+    text.add("fn {function} {runs.sum(seen => seen.calls.get(function) else 0)}\n")
+    for block in blocks {
+      place: Place = (block.function, block.label)
+      if block.function != function or not runs.any(seen => seen.visited.has(place)) { continue }
+      word = block.listed_by() else continue
+      if word == "left" {
+        text.add("  {block.label}: left {runs.sum(seen => seen.exits.get(place) else 0)}\n")
+      } else {
+        counts = runs.filter_map(seen => seen.branches.get(place))
+        text.add("  {block.label}: {word} {counts.sum(run => run.1)} {counts.sum(run => run.2)}\n")
+      }
+    }
+  }
+
+  text
+}
+
 fn holds(mnemonic: Str, left: Int, right: Int) -> Bool {
   if left < right {
     mnemonic is "bne" | "blt" | "ble"

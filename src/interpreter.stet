@@ -1,7 +1,8 @@
-// Runs a program.
+// Runs a program, and counts where it goes.
 import ./instruction { Instruction }
 import ./machine { BlockId, Registers, register_count }
 import ./parser
+import ./profile { Exits, Profile }
 import ./program { Function, Program }
 
 pub type BlockLimit = Int where it >= 1, "has to be at least 1"
@@ -38,17 +39,19 @@ pub fn Code.new(program: Program) -> Code {
 }
 
 // Runs the function at the position `entry`, and passes each number that `out` writes to `write`.
+// The run's counts are added to `profiles`, which has an item for each function.
 pub fn run<E>(
   code: Code,
   entry: Size,
   input: [Int],
   limits: Limits,
+  edit profiles: [Profile],
   write: fn(Int) fails E,
 ) -> Summary {
   var state = Run { limits, unread: input, place: Place { function: entry } }
-  state.enter(0)
+  state.start(code.program, entry, edit profiles)
   loop {
-    if state.advance(code, write) is some(end) {
+    if state.advance(code, edit profiles, write) is some(end) {
       return Summary { end, blocks: state.blocks, taken_jumps: state.taken_jumps }
     }
   }
@@ -69,7 +72,7 @@ type Run {
 }
 
 // Goes on until control passes out of the current block. Returns how the run ended, if it has.
-fn Run.advance<E>(edit self, code: Code, write: fn(Int) fails E) -> End? {
+fn Run.advance<E>(edit self, code: Code, edit profiles: [Profile], write: fn(Int) fails E) -> End? {
   if @blocks == @limits.blocks { return :limit }
   for statement in code.bodies[@place.function][@place.block][@place.next..] {
     @place.next += 1
@@ -88,7 +91,8 @@ fn Run.advance<E>(edit self, code: Code, write: fn(Int) fails E) -> End? {
       :call(name) => {
         callee = statement.callee
           else fail Fault { at: statement.at, cause: "the program has no function called `{name}`" }
-        @call(callee, statement.at)
+        @await_return(statement.at)
+        @start(code.program, callee, edit profiles)
         return none
       }
       :ret => {
@@ -99,7 +103,7 @@ fn Run.advance<E>(edit self, code: Code, write: fn(Int) fails E) -> End? {
     }
   }
 
-  @leave(code.program.functions[@place.function])
+  @leave(code.program.functions[@place.function], edit profiles[@place.function])
   none
 }
 
@@ -120,7 +124,7 @@ fn Run.read_number(edit self) -> Int {
   number
 }
 
-fn Run.call(edit self, callee: Size, at: Size) {
+fn Run.await_return(edit self, at: Size) {
   if @callers.size == @limits.waiting_calls {
     fail Fault {
       at,
@@ -129,12 +133,16 @@ fn Run.call(edit self, callee: Size, at: Size) {
   }
 
   @callers.push(@place)
+}
+
+fn Run.start(edit self, program: Program, callee: Size, edit profiles: [Profile]) {
+  profiles[callee].calls += 1
   @place.function = callee
-  @enter(0)
+  @enter(program.functions[callee], 0, edit profiles[callee])
 }
 
 // Follows the ending of the current block, which is in this function.
-fn Run.leave(edit self, function: Function) {
+fn Run.leave(edit self, function: Function, edit profile: Profile) {
   ending = function.blocks[@place.block].ending
   (target, is_held) = match function.exit(@place.block) {
     :stop => panic("a `ret` or a `halt` comes first")
@@ -145,10 +153,18 @@ fn Run.leave(edit self, function: Function) {
   }
 
   @taken_jumps += Int(is_held or not ending.can_fall())
-  @enter(target)
+  exits = profile.exits[@place.block] else panic("a block is listed when it's entered")
+  profile.exits[@place.block] = Exits { total: exits.total + 1, held: exits.held + Int(is_held) }
+  @enter(function, target, edit profile)
 }
 
-fn Run.enter(edit self, block: BlockId) {
+// The block is listed at once, since the run may end before it's left. If it weren't listed, laying
+// out would take it to have been left.
+fn Run.enter(edit self, function: Function, block: BlockId, edit profile: Profile) {
+  if profile.exits[block] is none and function.blocks[block].ending is not :stop {
+    profile.exits[block] = Exits { total: 0, held: 0 }
+  }
+
   @place = Place { function: @place.function, block }
   @blocks += 1
 }

@@ -1,13 +1,21 @@
 import random
 import ./emulator
+import ./profile
 import ./samples
 
 // Returns what a run writes and how it ends. In the program, a `/` stands for a line break.
 fn outcome(lines: Str, input: [Int] = [], limits: Limits = Limits { blocks: 100 }) -> Text {
   text = lines.replace("/", "\n")
   program = parser.parse(text)
-  var written = ""
-  summary = run(Code(program), 0, input, limits, number => written.add("{number} ")) catch fault {
+  var written = "", profiles = profile.without_counts(program, is_listed: true)
+  summary = run(
+    Code(program),
+    0,
+    input,
+    limits,
+    edit profiles,
+    number => written.add("{number} "),
+  ) catch fault {
     return "{written}line {text[..fault.at].count("\n") + 1}: {fault.cause}"
   }
 
@@ -79,8 +87,15 @@ test "any program writes and ends as it does in the emulator, within any limits"
       max_addresses: limits.addresses,
     })
 
-    var output = List<Int>()
-    summary = run(code, entry, input, limits, number => output.push(number)) catch fault {
+    var output = List<Int>(), profiles = profile.without_counts(program, is_listed: true)
+    summary = run(
+      code,
+      entry,
+      input,
+      limits,
+      edit profiles,
+      number => output.push(number),
+    ) catch fault {
       expect expected.end == :fault(text[..fault.at].count("\n")) and output == expected.output
       continue
     }
@@ -89,4 +104,18 @@ test "any program writes and ends as it does in the emulator, within any limits"
     expect summary.blocks == expected.visited.size
     expect summary.taken_jumps == expected.taken_jumps.values().sum()
   }
+}
+
+test "the counts of several runs make the profile that the emulator's do" (seed: u32) {
+  given = samples.batch(seed)
+  program = parser.parse(given.text)
+  var profiles = profile.without_counts(program, is_listed: true)
+  for input in given.inputs {
+    limits = Limits { blocks: given.limit }
+    _ = run(Code(program), program.names[given.entry], input, limits, edit profiles, _ => {})
+  }
+
+  text = profile.text_of(program, profiles)
+  expect text == emulator.recorded_profile(given.text, given.runs_of(given.text))
+  expect profile.parse(text, program) == profiles
 }

@@ -1,4 +1,4 @@
-// Reads a profile's text, in the format that README.md describes.
+// Reads and writes a profile's text, in the format that README.md describes.
 import scan { ParseError }
 import ./machine { BlockId, Comparison, Condition, opposite }
 import ./program { Function, Program }
@@ -30,12 +30,39 @@ pub fn Profile.onward(self, function: Function, id: BlockId) -> BlockId? {
   }
 }
 
+// Returns a profile for each of the program's functions, with no calls and no blocks.
+pub fn without_counts(program: Program, is_listed: Bool) -> List<Profile> {
+  program.functions.map(function => {
+    Profile { is_listed, calls: 0, exits: List<Exits?>.filled(function.blocks.size, none) }
+  })
+}
+
+// Returns the text that `parse` reads as these profiles. Each function has one in `profiles`.
+pub fn text_of(program: Program, profiles: [Profile]) -> Text {
+  require profiles.size == program.functions.size
+
+  var text = ""
+  for position, function in program.functions {
+    profile = profiles[position]
+    if not profile.is_listed { continue }
+    text.add("fn {function.name} {profile.calls}\n")
+    for id, listed in profile.exits {
+      exits = listed else continue
+      text.add("  {function.blocks[id].label}: ")
+      if function.exit(id) is :fork(comparison, _, _) {
+        text.add("{comparison.condition.name} {exits.held} {exits.total - exits.held}\n")
+      } else {
+        text.add("left {exits.total}\n")
+      }
+    }
+  }
+
+  text
+}
+
 // Returns a profile for each of the program's functions, which has no counts if it wasn't listed.
 pub fn parse(text: Str, program: Program) -> List<Profile> fails ParseError {
-  var profiles = program.functions.map(function => {
-    Profile { is_listed: false, calls: 0, exits: List<Exits?>.filled(function.blocks.size, none) }
-  })
-
+  var profiles = without_counts(program, is_listed: false)
   var reader = Reader(text), current: Size? = none, total: Count = 0
   while reader.start_line() is some(word) {
     if reader.eat_colon() {

@@ -22,6 +22,26 @@ pub fn sample(seed: u32) -> Sample {
   }
 }
 
+// What a recording is given.
+pub data Batch { text: Text, entry: Text, inputs: List<List<Int>>, limit: Int }
+
+// Returns a program and some inputs on which it doesn't fault. The runs can end in any other way.
+pub fn batch(seed: u32) -> Batch {
+  var rng = random.new(seed)
+  loop {
+    text = any_program(edit rng)
+    lines = emulator.lines_of(text)
+    entry = if rng.below(2) == 0 { "main" } else { lines[rng.below(lines.size)].function[..] }
+    inputs = List.filled_by(1 + rng.below(3), _ => random_input(edit rng))
+    drawn = Batch { text, entry, inputs, limit: random_limit(edit rng) }
+    if not drawn.runs_of(text).any(run => run.end is :fault(_)) { return drawn }
+  }
+}
+
+pub fn Batch.runs_of(self, text: Str) -> List<emulator.Run> {
+  @inputs.map(input => emulator.run(text, input, @limit, emulator.Setup { entry: @entry }))
+}
+
 // Returns a program that may not finish, and that may call a function which it lacks.
 pub fn any_program(edit rng: random.Rng) -> Text {
   text = random_program(edit rng, rng.below(2) == 0)
