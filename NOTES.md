@@ -54,7 +54,7 @@ None.
 - The output can't be one of the inputs.
 - In the report, `=` means no change, and `new` means a rise from 0. A name of more than 80
   characters is shown whole, but its row isn't lined up with the others.
-- `record` is the command only as the first argument.
+- `record` is the command only as the first operand, so a profile or an input can have that name.
 - An input's numbers are written as a program's are, so one may have leading zeros, but no `+`.
 - A run's start isn't one of the 1,000,000 calls that may be waiting to return.
 - A store of 0 counts toward the 10,000,000 addresses, and a load doesn't. Each run counts afresh.

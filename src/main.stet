@@ -3,32 +3,48 @@ import io
 import scan
 import system
 import unix { Stderr }
+import ./input
+import ./interpreter { BlockLimit, Code, Limits }
 import ./parser
 import ./printer
 import ./profile
 import ./report
 import ./rewrite
+import ./source
 
 // Reorders each function's blocks so that its common paths run straight through, and prints a
 // comparison of the program before and after.
 data Options {
-  program: cli.File,
-  profile: cli.File,
-  out: cli.File,  // where to write the new program
+  program: cli.File?,
+  profile: cli.File?,
+  out: cli.File,  // where to write the new program, or the profile that's recorded
+  command: Command?,
 }
 
 Options is cli.Cli {
-  program as "PROGRAM", profile as "PROFILE", out as "-o --out"
+  program as "PROGRAM", profile as "PROFILE", out as "-o --out", command as "COMMAND"
 }
 
-// The ways that a run can fail. Each one holds the message for the user.
-type Failure = bad_input(Text) | bad_file(Text) | write_failed(Text)
+type Command =
+  | record(program: cli.File, inputs: Inputs, RecordOptions)  // run a program to make a profile
 
-// Nothing but `run`'s one save changes a file.
+type Inputs = List<cli.File> where it.size > 0
+
+data RecordOptions {
+  entry: Text = "main",             // the function that each run starts at
+  limit: BlockLimit = 100_000_000,  // end a run when it enters its Nth block
+}
+
+RecordOptions is cli.Cli { entry as "--entry NAME", limit as "--limit N" }
+
+// The ways that a command can fail. Each one holds the message for the user.
+type Failure = bad_input(Text) | bad_argument(Text) | write_failed(Text) | fault(Text)
+
+// Nothing but each command's one save changes a file.
 claim never uses files except [files.read, io.save_or_print]
-claim never uses io.save_or_print except [run]
+claim never uses io.save_or_print except [lay_out, record]
 
-fn run(options: Options) {
+fn lay_out(program_file: cli.File, profile_file: cli.File, out: cli.File) {
   claim io.save_or_print.calls.size <= 1
   claim if succeeds {
     io.save_or_print returned _ and printer.print returned _ and report.text called
@@ -37,9 +53,9 @@ fn run(options: Options) {
   // It saves only to the output, which it has found to be neither input, and only once it has
   // accepted both of those.
   claim before io.save_or_print(path, _) {
-    path == options.out.path()
-      and io.is_same_file(options.program.path(), options.out.path()) returned false
-      and io.is_same_file(options.profile.path(), options.out.path()) returned false
+    path == out.path()
+      and io.is_same_file(program_file.path(), out.path()) returned false
+      and io.is_same_file(profile_file.path(), out.path()) returned false
       and parser.parse returned _
       and profile.parse returned _
   }
@@ -65,22 +81,80 @@ fn run(options: Options) {
     last rewrite.of returned rewritten and rewritten.rows == rows
   }
 
-  program_text = read_input(options.program, options.out)
-  profile_text = read_input(options.profile, options.out)
-  program = parser.parse(program_text) catch e { fail mistake(options.program, e) }
-  profiles = profile.parse(profile_text, program) catch e { fail mistake(options.profile, e) }
+  program_text = read_input(program_file, out)
+  profile_text = read_input(profile_file, out)
+  program = parser.parse(program_text) catch e { fail mistake(program_file, e) }
+  profiles = profile.parse(profile_text, program) catch e { fail mistake(profile_file, e) }
   rewritten = rewrite.of(program, profiles)
   {
-    shares_stdout = is_standard_output(options.out)
-    io.save_or_print(options.out.path(), add => {
+    shares_stdout = is_standard_output(out)
+    io.save_or_print(out.path(), add => {
       printer.print(program, rewritten.layouts, piece => add(piece))
     })
 
-    comparison = report.text(rewritten.rows)
-    if shares_stdout { write_stderr(comparison) } else { io.with_stdout(add => add(comparison)) }
+    print(report.text(rewritten.rows), to_stderr: shares_stdout)
   } catch io.Error(e) {
     fail Failure.write_failed("{e}")
   }
+}
+
+fn record(program_file: cli.File, input_files: [cli.File], out: cli.File, options: RecordOptions) {
+  program_text = read_input(program_file, out)
+  input_texts = input_files.map(file => read_input(file, out))
+  program = parser.parse(program_text) catch e { fail mistake(program_file, e) }
+  inputs = List.filled_by(input_files.size, at => {
+    input.parse(input_texts[at]) catch e { fail mistake(input_files[at], e) }
+  })
+
+  entry = program.names.get(options.entry)
+    else fail Failure.bad_argument("{program_file.text()} has no function called `{options.entry}`")
+  code = Code(program)
+  limits = Limits { blocks: options.limit }
+  var profiles = profile.without_counts(program, is_listed: true)
+  {
+    // Even on a terminal, this keeps the profile apart from what the runs print.
+    to_stderr = out.text() is "/dev/stdout" | "/dev/fd/1" or is_standard_output(out)
+    var transcript = Transcript { to_stderr }
+    for at, file in input_files {
+      summary = interpreter.run(code, entry, inputs[at], limits, edit profiles, number => {
+        transcript.add_number(number)
+      }) catch interpreter.Fault(fault) {
+        transcript.flush()
+        error = source.Reader(program_text).error(fault.at, "on {file.text()}: {fault.cause}")
+        fail Failure.fault(located(program_file, error))
+      }
+
+      transcript.end_run(file, summary)
+    }
+
+    io.save_or_print(out.path(), add => add(profile.text_of(program, profiles)))
+  } catch io.Error(e) {
+    fail Failure.write_failed("{e}")
+  }
+}
+
+// What a recording prints. A run can write any amount, so that's printed a piece at a time.
+type Transcript { to_stderr: Bool, pending: List<u8> = [] }
+
+const piece_bytes = 64 * 1024
+
+fn Transcript.add_number(edit self, number: Int) {
+  @pending.extend_number(number, 10)
+  @pending.push('\n')
+  if @pending.size >= piece_bytes { @flush() }
+}
+
+fn Transcript.end_run(edit self, file: cli.File, summary: interpreter.Summary) {
+  @pending.extend(system.raw_name_bytes(file.text()))
+  @pending.extend(
+    ": {summary.end.name}, blocks {summary.blocks}, taken jumps {summary.taken_jumps}\n"
+  )
+  @flush()
+}
+
+fn Transcript.flush(edit self) {
+  print(@pending, @to_stderr)
+  @pending.clear()
 }
 
 // A terminal or /dev/null doesn't count, since nothing reads a program back from those.
@@ -92,23 +166,27 @@ fn is_standard_output(out: cli.File) -> Bool {
   file.kind != :char_device and stdout is some(other) and file.is_same_file(other)
 }
 
-fn write_stderr(text: Str) {
-  if Stderr.write(text) is :failed(_) {
+fn print(text: [u8], to_stderr: Bool) {
+  if not to_stderr {
+    io.with_stdout(add => add(text))
+  } else if Stderr.write(text) is :failed(_) {
     fail Failure.write_failed("the report couldn't be written")
   }
 }
 
-fn mistake(file: cli.File, error: scan.ParseError) -> Failure {
-  :bad_input("{file.text()}:{error.line}:{error.column}: {error.message}")
+fn mistake(file: cli.File, error: scan.ParseError) -> Failure { :bad_input(located(file, error)) }
+
+fn located(file: cli.File, error: scan.ParseError) -> Text {
+  "{file.text()}:{error.line}:{error.column}: {error.message}"
 }
 
 fn read_input(file: cli.File, out: cli.File) -> Text {
-  text = io.read_text(file.path()) catch e { fail Failure.bad_file("{e}") }
+  text = io.read_text(file.path()) catch e { fail Failure.bad_argument("{e}") }
 
   // The input has just been read, so if this fails, it's the output that can't be reached.
   is_output = io.is_same_file(file.path(), out.path()) catch e { fail Failure.write_failed("{e}") }
   if is_output {
-    fail Failure.bad_file("the output would overwrite {file.text()}")
+    fail Failure.bad_argument("the output would overwrite {file.text()}")
   }
 
   text
@@ -119,13 +197,23 @@ fn report_error(exit_code: u8, message: Str) -> u8 {
   io.report(exit_code, "hotpath: {system.unquoted_line(message)}")
 }
 
+fn obey(options: Options) {
+  match (options.command, options.program, options.profile) {
+    (some(:record(program, inputs, chosen)), _, _) => record(program, inputs, options.out, chosen)
+    (none, some(program), some(profile)) => lay_out(program, profile, options.out)
+    else =>
+      fail Failure.bad_argument("too few arguments for PROGRAM PROFILE: expected 2 (see --help)")
+  }
+}
+
 fn main() -> u8 {
   options = cli.read<Options>("hotpath") catch e { return cli.report(e) }
-  run(options) catch failure {
+  obey(options) catch failure {
     return match failure {
       :bad_input(message) => report_error(1, message)
-      :bad_file(message) => report_error(2, message)
+      :bad_argument(message) => report_error(2, message)
       :write_failed(message) => report_error(3, message)
+      :fault(message) => report_error(4, message)
     }
   }
 
