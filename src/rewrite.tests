@@ -1,6 +1,7 @@
 // These tests judge the text that's written by running it in the emulator.
 import random
 import ./emulator
+import ./interpreter { Code, Limits }
 import ./parser
 import ./plain
 import ./printer
@@ -190,4 +191,77 @@ test "the jump after a call that never returns isn't counted, so no real jump is
 test "a block that's only reached past a call that never returns moves out" {
   code = "fn main\na:\ncall die\nb:\nret\nfn die\na:\nhalt"
   expect rewritten(code, "fn main 1\nfn die 1").text.ends_with("cold\n\nfn main\nb:\nret\n\n")
+}
+
+// Returns the profile that the tool records for the batch.
+fn recorded(given: samples.Batch) -> Text {
+  program = parser.parse(given.text)
+  var counts = profiles.without_counts(program, is_listed: true)
+  for input in given.inputs {
+    limits = Limits { blocks: given.limit }
+    _ = interpreter.run(
+      Code(program),
+      program.names[given.entry],
+      input,
+      limits,
+      edit counts,
+      _ => {},
+    )
+  }
+
+  profiles.text_of(program, counts)
+}
+
+test "however the runs ended, a recorded profile gives their real jumps and their cold blocks" (
+  seed: u32,
+) {
+  given = samples.batch(seed)
+  written = rewritten(given.text, recorded(given))
+  old_runs = given.runs_of(given.text)
+  new_runs = given.runs_of(written.text)
+  expect written.costs.size == 5
+  for (function, before, after) in written.costs {
+    expect before.taken_jumps == old_runs.sum(run => run.taken_jumps.get(function) else 0)
+    expect after.taken_jumps == new_runs.sum(run => run.taken_jumps.get(function) else 0)
+  }
+
+  for line in emulator.lines_of(written.text) {
+    expect line.is_cold == not old_runs.any(run => run.visited.has((line.function, line.label)))
+  }
+}
+
+// Returns the numbers that the tool's own run writes, and how it ends.
+fn outcome(text: Str, entry: Str, input: [Int], limits: Limits) -> (List<Int>, Text) {
+  program = parser.parse(text)
+  var output = List<Int>(), counts = profiles.without_counts(program, is_listed: true)
+  summary = interpreter.run(
+    Code(program),
+    program.names[entry],
+    input,
+    limits,
+    edit counts,
+    number => { output.push(number) },
+  ) catch fault {
+    return (output, "{fault.cause} at {text[fault.at..].cut('\n').0}")
+  }
+
+  (output, "{summary.end.name} after {summary.blocks}")
+}
+
+test "on any input and limit, the old and new programs write the same and end the same way" (
+  seed: u32,
+) {
+  given = samples.batch(seed)
+  written = rewritten(given.text, recorded(given))
+  var rng = random.new(seed ^ 1)
+  for (entry, _, _) in written.costs {
+    input = random_input(edit rng)
+    limits = Limits {
+      blocks: samples.random_limit(edit rng),
+      waiting_calls: rng.below(10),
+      addresses: rng.below(6),
+    }
+
+    expect outcome(written.text, entry, input, limits) == outcome(given.text, entry, input, limits)
+  }
 }
