@@ -79,3 +79,55 @@ done
 
 expect_exit 0 "$PROGRAM" --help
 expect_text out usage
+
+# The example's profile has the counts that are recorded on the numbers 1 to 1000.
+seq 1000 > numbers
+printf '531748\nnumbers: halt, blocks 4127, taken jumps 3938\n' > printed
+expect_exit 0 "$PROGRAM" record "$examples/sum.s" numbers -o recorded
+diff printed out
+expect_exit 0 "$PROGRAM" "$examples/sum.s" recorded -o newer.s
+diff expected out
+diff new.s newer.s
+
+# If the profile goes to standard output, nothing else does.
+for output in /dev/stdout /dev/fd/1 stdout-link out; do
+  expect_exit 0 "$PROGRAM" record "$examples/sum.s" numbers -o "$output"
+  diff recorded out
+  diff printed err
+done
+
+"$PROGRAM" record "$examples/sum.s" numbers -o /dev/stdout > /dev/null 2> err
+diff printed err
+
+# An input can be a pipe, and its name is printed as it was given.
+name=$(printf './a "b"\t\377')
+ln -s /dev/stdin "$name"
+seq 1000 | "$PROGRAM" record "$examples/sum.s" "$name" -o piped > out
+diff recorded piped
+printf '531748\n%s: halt, blocks 4127, taken jumps 3938\n' "$name" | cmp - out
+
+ln numbers hard-link
+expect_exit 2 "$PROGRAM" record new.s /dev/null numbers -o hard-link
+expect_text err 'would overwrite numbers'
+
+printf '1 \377' > latin-1
+expect_exit 2 "$PROGRAM" record new.s latin-1 -o recorded
+for bad in loop loop/x "$(printf '%0300d' 0)" folder missing/x new.s/x; do
+  expect_exit 2 "$PROGRAM" record "$bad" numbers -o recorded
+  expect_exit 2 "$PROGRAM" record new.s numbers "$bad" -o recorded
+  expect_exit 3 "$PROGRAM" record new.s numbers -o "$bad"
+done
+
+# A recording whose output is lost saves nothing, whether it had little to print or a lot.
+printf 'fn main\na:\n  out r1\n  jmp a\n' > endless.s
+for limit in 2 1000000; do
+  set -- "$PROGRAM" record endless.s numbers --limit $limit
+  expect_exit 3 sh -c '"$@" -o recorded > /dev/full' - "$@"
+  expect_exit 3 sh -c '"$@" -o /dev/stdout 2> /dev/full' - "$@"
+  diff /dev/null out
+done
+
+{ "$PROGRAM" record endless.s numbers -o recorded 2> err || echo $? > code; } | head -n 1 > out
+expect_text code 141
+diff /dev/null err
+diff piped recorded
