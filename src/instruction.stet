@@ -20,6 +20,20 @@ pub type Instruction =
 
 // Returns none for a division by 0.
 pub fn Operator.apply(self, left: Int, right: Int) -> Int? {
+  claim (result is none) == (self is :div | :rem and right == 0)
+
+  // A claim's own arithmetic is exact, so these say that the answer is right but for wrapping.
+  claim if result is some(answer) {
+    match self {
+      :add => is_wrapped(answer, left + right)
+      :sub => is_wrapped(answer, left - right)
+      :mul => is_wrapped(answer, left * right)
+      :div => is_wrapped(answer, left.sign() * right.sign() * (magnitude(left) / magnitude(right)))
+      :rem => answer == left.sign() * (magnitude(left) % magnitude(right))
+      :bit_and | :bit_or | :bit_xor => true
+    }
+  }
+
   match self {
     :add => left +% right
     :sub => left -% right
@@ -33,3 +47,7 @@ pub fn Operator.apply(self, left: Int, right: Int) -> Int? {
     :bit_xor => left ^ right
   }
 }
+
+spec fn is_wrapped(answer: Int, exact: Int) -> Bool { (answer - exact) % (1 << 64) == 0 }
+
+spec fn magnitude(number: Int) -> Int { max(number, -number) }

@@ -48,6 +48,11 @@ pub fn run<E>(
   edit profiles: [Profile],
   write: fn(Int) fails E,
 ) -> Summary {
+  claim if succeeds {
+    1 <= result.blocks <= limits.blocks
+      and (result.end is :limit) == (result.blocks == limits.blocks)
+  }
+
   var state = Run { limits, unread: input, place: Place { function: entry } }
   state.start(code.program, entry, edit profiles)
   loop {
@@ -143,6 +148,20 @@ fn Run.start(edit self, program: Program, callee: Size, edit profiles: [Profile]
 
 // Follows the ending of the current block, which is in this function.
 fn Run.leave(edit self, function: Function, edit profile: Profile) {
+  // It goes and jumps as the machine does in the claims about layouts, and counts just that.
+  spec left = (old @place).block
+  spec written = function.blocks[left].ending
+  claim written.step(function.next(left), @registers) == :goes_to(@place.block)
+  claim @taken_jumps == old @taken_jumps + Int(written.jumps(@registers))
+  claim (old profile).exits[left] is some(before)
+    and profile.exits[left] is some(after)
+    and after.total == before.total + 1
+    and after.held
+      == before.held + Int(
+        function.leads(left) is some(:fork(comparison, _, _)) and comparison.holds(@registers)
+      )
+  claim profile.exits[@place.block] is not none or function.leads(@place.block) is some(:stop)
+
   ending = function.blocks[@place.block].ending
   (target, is_held) = match function.exit(@place.block) {
     :stop => panic("a `ret` or a `halt` comes first")

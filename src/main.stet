@@ -99,6 +99,27 @@ fn lay_out(program_file: cli.File, profile_file: cli.File, out: cli.File) {
 }
 
 fn record(program_file: cli.File, input_files: [cli.File], out: cli.File, options: RecordOptions) {
+  claim io.save_or_print.calls.size <= 1
+  claim succeeds == (io.save_or_print returned _)
+
+  // Nothing runs until every file has been accepted.
+  claim before interpreter.run {
+    parser.parse returned _
+      and input.parse.calls.size == input_files.size
+      and input.parse never failed
+  }
+
+  // It saves only to the output, which it has found to be none of the files that it read, and only
+  // once each input has had a run, none of those has faulted, and nothing has failed to print.
+  claim before io.save_or_print(path, _) {
+    path == out.path()
+      and io.is_same_file(program_file.path(), out.path()) returned false
+      and (every file in input_files { io.is_same_file(file.path(), out.path()) returned false })
+      and interpreter.run.calls.size == input_files.size
+      and interpreter.run never failed
+      and print never failed
+  }
+
   program_text = read_input(program_file, out)
   input_texts = input_files.map(file => read_input(file, out))
   program = parser.parse(program_text) catch e { fail mistake(program_file, e) }
@@ -198,6 +219,9 @@ fn report_error(exit_code: u8, message: Str) -> u8 {
 }
 
 fn obey(options: Options) {
+  claim io.save_or_print.calls.size <= 1
+  claim before io.save_or_print(path, _) { path == options.out.path() }
+
   match (options.command, options.program, options.profile) {
     (some(:record(program, inputs, chosen)), _, _) => record(program, inputs, options.out, chosen)
     (none, some(program), some(profile)) => lay_out(program, profile, options.out)

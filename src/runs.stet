@@ -4,7 +4,8 @@ import ./profile { Exits, Profile }
 import ./program { Function }
 
 // One pass through a block, with the registers as they are when it gets to its ending.
-// A visit that's cut short makes a call that doesn't come back, and so never gets there.
+// A visit that's cut short never gets there, since it makes a call that doesn't come back, or since
+// the run has reached its limit.
 pub data Visit { block: BlockId, registers: Registers, is_cut_short: Bool = false }
 
 pub spec fn Visit.step(self, function: Function) -> Step {
@@ -73,6 +74,18 @@ pub proof fn full_profile_is_enough(visits: [Visit], function: Function, profile
       some(:go(_)) => listed is not none or not makes_a_call(function, id)
       none | some(:stop) => true
     }
+  }
+
+  claim gave(visits, function, profile)
+}
+
+// Rule 8 of NOTES.md: it's enough to list each block that was entered and doesn't stop, wherever
+// the calls were cut short.
+pub proof fn recorded_profile_is_enough(visits: [Visit], function: Function, profile: Profile) {
+  require agrees_with(visits, function, profile)
+  require profile.calls == visits.count(visit => visit.step(function) is :stops)
+  require every visit in visits {
+    profile.exits[visit.block] is not none or function.blocks[visit.block].ending is :stop
   }
 
   claim gave(visits, function, profile)
