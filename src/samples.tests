@@ -26,7 +26,9 @@ pub fn sample(seed: u32) -> Sample {
 pub data Batch { text: Text, entry: Text, inputs: List<List<Int>>, limit: Int }
 
 // Returns a program and some inputs on which it doesn't fault. The runs can end in any other way.
+// Most random runs reach the limit, so it's also tried with a first run that doesn't.
 pub fn batch(seed: u32) -> Batch {
+  first_has_to_stop = each(false, true)
   var rng = random.new(seed)
   loop {
     text = any_program(edit rng)
@@ -34,7 +36,9 @@ pub fn batch(seed: u32) -> Batch {
     entry = if rng.below(2) == 0 { "main" } else { lines[rng.below(lines.size)].function[..] }
     inputs = List.filled_by(1 + rng.below(3), _ => random_input(edit rng))
     drawn = Batch { text, entry, inputs, limit: random_limit(edit rng) }
-    if not drawn.runs_of(text).any(run => run.end is :fault(_)) { return drawn }
+    runs = drawn.runs_of(text)
+    if first_has_to_stop and runs[0].end is :limit { continue }
+    if not runs.any(run => run.end is :fault(_)) { return drawn }
   }
 }
 
