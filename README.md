@@ -3,6 +3,7 @@
 Reorders the blocks of each function in a program, by counts of how its branches went, so that the
 common paths run straight through. It joins blocks into chains along the busiest edges, flips
 branches and adds or drops jumps to suit, and moves blocks that never ran to a distant, cold area.
+It can also get those counts, by [running the program](#recording-a-profile).
 
     stet build -o tmp/hotpath
     tmp/hotpath examples/sum.s examples/sum.profile -o tmp/sum.s
@@ -20,9 +21,9 @@ With `-o /dev/stdout`, the program goes to standard output and the report to sta
 *Taken jumps* are the `jmp`s, and the branches whose conditions held, in the profiled runs. Calls
 and returns aren't counted. *Hot bytes* is the size of the code that isn't in the cold area.
 
-It exits with 1 for a mistake in the program or the profile, with 2 for a wrong command line or a
-file that can't be read as UTF-8, and with 3 if it couldn't write. A closed pipe ends it quietly,
-with 141. A million blocks (50 MB) take about a second and 360 MB.
+It exits with 1 for a mistake in the program, the profile or an input, with 2 for a wrong command
+line or a file that can't be read as UTF-8, with 3 if it couldn't write, and with 4 if a run faults.
+A closed pipe ends it quietly, with 141. A million blocks (50 MB) take about a second and 370 MB.
 
 ## Programs
 The machine has 16 registers of signed 64-bit numbers, r0 to r15. Each instruction takes 4 bytes,
@@ -81,6 +82,41 @@ of such blocks counts as one lap for each arrival. So if a run halted inside a c
 that can also return, the report can be wrong, a block that never ran can stay hot, and the real
 jumps can rise. To rule that out, list every block that makes a call and then jumps or runs on.
 
+## Recording a profile
+
+    hotpath record PROGRAM INPUT... -o PROFILE [--entry NAME] [--limit N]
+
+This runs the program on each INPUT in order, and writes one profile of those runs added together.
+It prints each number that `out` writes, and after each run a line like this:
+
+    a.in: halt, blocks 25, taken jumps 19
+
+With `-o /dev/stdout`, all that goes to standard error. To lay out a program that's named `record`,
+write `./record`.
+
+**An input** holds signed 64-bit decimal numbers, set apart by spaces, tabs or line ends. It can
+have `;` comments, and may be empty. `in` gives its next number, or 0 after the last.
+
+**A run** starts at `main`, or at `--entry`'s function, with all registers and memory at 0. r0 is an
+ordinary register, and calls share the registers. Every 64-bit address holds one number. Arithmetic
+wraps, `div` rounds toward zero, and `rem` has its first operand's sign.
+
+It ends by `halt`, by a `ret` with no call to go back to, or at the `limit`: on entering its Nth
+block, before that block's first instruction. That block counts as having run, and the jump or call
+that led there is counted. Coming back from a call enters no block. N is 100,000,000 by default,
+which takes a second or two, or nearer ten seconds and 370 MB if the run keeps using all of memory.
+
+**A run faults** on reaching any of these. The message names the line, the input and the cause.
+Later inputs aren't run, and no profile is written.
+- a `div` or `rem` by 0
+- a call of a function that the program lacks
+- a call while 1,000,000 calls are already waiting to return
+- a store to a new address when 10,000,000 have been stored to
+
+**The profile** lists every function with its calls, which include a run's start. Under each are the
+blocks that some run entered, even with counts of 0, except those that end with `ret` or `halt`. So
+laying out by it estimates nothing, however the runs ended.
+
 ## What's proved, and what's tested
 The tool reads text into blocks and counts, chooses a layout for each function, and writes text.
 
@@ -101,6 +137,16 @@ The tool reads text into blocks and counts, chooses a layout for each function, 
   blocks that they never visit. A branch that they never reach needn't be listed, nor need a block
   with no branch whose calls all came back, or one that calls a function that was found never to
   return. For any other profile, the row's jumps rest on estimates, which are only tested.
+- The same holds if the profile has the exact counts of the calls and of each block that they
+  entered and that doesn't end with `ret` or `halt`, even where a limit cut them short.
+
+**Proved of recording,** a step at a time (src/interpreter.stet and src/instruction.stet):
+- `add`, `sub`, `mul`, `div` and `rem` give the exact answer, wrapped to 64 bits, and of those only
+  a division by 0 faults.
+- When a run leaves a block, it goes to the block that the proofs about layouts say, and counts a
+  taken jump just when they do. The block's counts go up by just that one exit, and the block that
+  it enters is listed, unless that one ends with `ret` or `halt`.
+- A run that doesn't fail counts at most N blocks, and ends with `limit` just if it counts N.
 
 **Proved of the text,** in parts that aren't joined up:
 - In a program that's accepted, no two blocks of a function have the same label, each branch and
@@ -110,7 +156,9 @@ The tool reads text into blocks and counts, chooses a layout for each function, 
   block's kept text and the branch and jump that the layout gives it.
 
 **Proved of files** (src/main.stet): the tool changes files by at most one save. That's to the
-output, after both inputs have been accepted and the output has been found to be neither of them.
+output, after the files that it read have been accepted and the output has been found to be none of
+them. A recording runs nothing until then. It saves only after as many runs as there are inputs,
+with no fault and no failure to print, and it succeeds just if that save does.
 
 **Where the proofs stop.** They're about runs that don't panic, and don't show that a run ends.
 They take the machine to be what src/machine.stet, src/runs.stet and `Function.next` say it is.
@@ -128,9 +176,15 @@ Indexes and sums that aren't proved safe are checked at run time.
 - The report's table, with its totals and percentages.
 - That the chains save any jumps. They're compared with a plain version, and so are the estimates.
 - That the output file is written whole or not at all.
+- That a whole recording's counts are exact, and that its text fits the program and has those
+  counts. The report's jumps and the cold area rest on that.
+- That the old and new programs write the same numbers and end the same way, over a whole run.
+- Reading inputs and operands, the other instructions and faults, and what a recording prints.
 
 An emulator that shares no code with the tool runs random programs before and after. They use every
 instruction and register, recursion, calls that never return or sometimes halt, odd names and untidy
 spacing. The tests compare the blocks visited, the output, each block's exact text, the jumps really
 taken, the hot bytes and which blocks are cold, and they leave lines out of the profiles at random.
-Each condition is also tried on each pair of registers, flipped and not.
+Each condition is also tried on each pair of registers, flipped and not. The tool's own runs are
+compared with the emulator's, from any entry and with small limits on blocks, calls and addresses,
+and so are the profiles that it records. A script reaches each real limit in the built tool.
