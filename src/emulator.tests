@@ -84,7 +84,7 @@ pub fn run(text: Str, input: [Int], max_blocks: Int, setup: Setup = Setup {}) ->
 
   var seen = Run {}, state = State {}, returns = List<Int>(), at = entries[setup.entry]
   seen.calls.increment(setup.entry)
-  while seen.visited.size < max_blocks {
+  loop {
     line = lines[at]
     place: Place = (line.function, line.label)
     words = line.words
@@ -99,7 +99,10 @@ pub fn run(text: Str, input: [Int], max_blocks: Int, setup: Setup = Setup {}) ->
     if is_fault { return Run { ..seen, end: :fault(line.index) } }
     var target: Text? = none
     match words.first() else "" {
-      "" => seen.visited.push(place)
+      "" => {
+        seen.visited.push(place)
+        if seen.visited.size == max_blocks { return seen }
+      }
       "halt" => return Run { ..seen, end: :halt }
       "ret" => at = returns.pop() else return Run { ..seen, end: :ret }
       "call" => {
@@ -137,8 +140,6 @@ pub fn run(text: Str, input: [Int], max_blocks: Int, setup: Setup = Setup {}) ->
       at += 1
     }
   }
-
-  seen
 }
 
 // Lists only the functions that were called, and the branches that were reached.
@@ -282,4 +283,9 @@ test "a run ends by `halt`, `ret`, the limit or a fault" {
   expect run(text, [1], 2, Setup { max_calls: 0 }).end == :fault(2)
   expect run(text, [1], 3, Setup { max_addresses: 0 }).end == :fault(7)
   expect run(text.replace("call f", "call g"), [1], 3).end == :fault(2)
+}
+
+test "the block that a run enters last isn't left, even if it's empty" {
+  seen = run("fn main\na:\nb:\nc:\nhalt\n", [], 2)
+  expect seen.visited.size == 2 and seen.exits.keys() == [("main", "a")]
 }

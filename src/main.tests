@@ -259,6 +259,15 @@ test "a profile has every function and each block that was entered, and can be p
   })
 }
 
+test "an empty block that's entered at the limit is listed, but not as having been left"
+    with scenarios {
+  with_tool(() => {
+    expect recorded("fn main/a:/b:/c:/  halt/", [""], "--limit 2 -o p.profile")
+      == CommandResult { stdout: "a.in: limit, blocks 2, taken jumps 0\n" }
+    expect read_file("p.profile") == "fn main 1\n  a: left 1\n  b: left 0\n"
+  })
+}
+
 test "each run starts afresh at the entry" with scenarios {
   code = "fn calc/start:/  load r5, r0/  out r5/  out r6/  in r1/  in r2/  div r3, r1, r2/  out r3/"
     + "  rem r3, r1, r2/  out r3/  add r6, r1, r2/  store r0, r6/  store r2, r1/  load r4, r0/"
