@@ -157,8 +157,8 @@ The tool reads text into blocks and counts, chooses a layout for each function, 
 
 **Proved of files** (src/main.stet): the tool changes files by at most one save. That's to the
 output, after the files that it read have been accepted and the output has been found to be none of
-them. A recording runs nothing until then. It saves only after as many runs as there are inputs,
-with no fault and no failure to print, and it succeeds just if that save does.
+them. A recording runs nothing until they've all been accepted. It saves only after as many runs as
+there are inputs, with no fault and no failure to print, and it succeeds just if that save does.
 
 **Where the proofs stop.** They're about runs that don't panic, and don't show that a run ends.
 They take the machine to be what src/machine.stet, src/runs.stet and `Function.next` say it is.
