@@ -1,25 +1,30 @@
 # Notes
 
 ## Open questions about the spec
-None.
+- Should `--rare` ever add jumps? Moving a rare block can, as when a loop runs on into its exit. The
+  ticket accepts "a smaller saving", but the spec and rule 2 forbid a rise. So they win, and in such
+  a function some rare blocks stay hot.
+- Is a dead end's unlisted branch a gap, for `--rare`? It's taken not to be, since the branch is
+  never reached and can hide no busy path. So that function can have rare blocks.
 
 ## Rules that must always hold
 1. Whatever my profile says or leaves out, my program does what it did before: whatever is in the
    registers, each block leads to the same block as it used to, and each function starts at the
    same block.
-2. No function takes more jumps than it did before, going by my profile.
+2. No function takes more jumps than it did before, going by my profile, even with `--rare`.
 3. No block is lost, doubled or edited, apart from the branch and jump at its end.
-4. Blocks that never ran end up in the cold area, and blocks that ran don't. Where my profile has a
-   gap, a listed 0 is believed, but what isn't listed ran if a block that ran leads straight to it.
+4. Blocks that never ran end up in the cold area, and blocks that ran don't, unless I give `--rare`
+   and they're rare. Where my profile has a gap, a listed 0 is believed, but what isn't listed ran
+   if a block that ran leads straight to it.
 5. The report's numbers are those of the program that I gave and the one that was written.
 6. If my profile exactly counts every function, every branch, and every block that makes a call and
    then jumps or runs on, then wherever the runs halted, the report's jumps are the real ones, no
-   function's rise, and the cold area has just the blocks that never ran.
+   function's rise, and the cold area has just the blocks that never ran, apart from rare ones.
 7. A program, profile or input with a mistake in it is refused before anything runs, with the line
    at fault, and none of my files is damaged.
 8. A recorded profile always fits its program. Laid out by it, however the runs ended, the report's
    jumps before and after are just those that the old and new programs take on those runs, and the
-   cold area has just the blocks that no run entered.
+   cold area has just the blocks that no run entered, apart from rare ones.
 9. On any input and limit, the old and new programs write the same numbers, and end the same way
    after the same number of blocks.
 10. A recording that fails changes no file.
@@ -33,9 +38,19 @@ None.
   blocks are gone. Otherwise the blocks keep their order, but those that never ran still move to the
   cold area, since that costs no jump. Chains are built greedily, so needn't be the best order.
 - The entry's chain is first. The others follow in the order of the busiest edge that touches each.
+  Only edges between hot blocks count, and blocks that have none come last, in their written order.
 - In each area, functions are written in the order in which the program first names them, which
   needn't be the order that they had in the cold area. Cold blocks keep their order. A function that
-  never ran moves to the cold area whole, and a block in the cold area that did run comes back.
+  never ran moves to the cold area whole, and a block in the cold area that did run comes back,
+  unless it's rare.
+- With `--rare N`, a block that ran is *rare* if it was reached at most N times and left at most N
+  times, by the report's counts and estimates. A function's calls reach its entry.
+- An entry is rare only if every block of its function that ran is. Then the function moves whole.
+- A function has no rare blocks if the profile leaves it out, or leaves out a branch of it that
+  counts as having run.
+- A rare block still counts as having run, so an unlisted function that it calls stays hot.
+- All of a function's rare blocks go cold, unless it would then take more jumps than it did before.
+- `--rare`'s N is from 1 to 2^63 - 1, as `--limit`'s is. `record` refuses `--rare`.
 - A function can return if there's a way from its entry to a `ret` on which every call can. One in
   another file is taken to return. A block that calls a function that can't return is a *dead end*.
   It keeps its branch or jump, but is never left, unless the profile has counts for it.
