@@ -10,15 +10,16 @@ data Edge { source: BlockId, target: BlockId, count: Count }
 // in its first and last blocks.
 data Link { previous: BlockId?, next: BlockId?, far_end: BlockId, is_ranked: Bool }
 
-// Returns the place of each block that ran. The entry's chain is first, and the others follow in
-// the order of the busiest edge that touches each, so that the rare ones come last. A block that no
-// used edge touches shares the entry's place, 0.
-pub fn ranks(traffic: [Traffic]) -> List<Size> {
-  require traffic.size > 0
+// Returns the place of each hot block, going by the edges among those. The entry's chain is first,
+// and the others follow in the order of the busiest edge that touches each, so that the quiet ones
+// come last. The blocks that no such edge touches share a place after all of them.
+pub fn ranks(traffic: [Traffic], is_hot: [Bool]) -> List<Size> {
+  require traffic.size > 0 and is_hot.size == traffic.size
 
-  edges = busiest_first(traffic)
+  var edges = busiest_first(traffic)
+  edges.retain(edge => is_hot[edge.source] and is_hot[edge.target])
   var links = join(edges, traffic.size)
-  var ranks = List<Size>.filled(traffic.size, 0), ranked: Size = 0
+  var ranks = List<Size>.filled(traffic.size, traffic.size), ranked: Size = 0
   rank_chain(edit links, 0, edit ranks, edit ranked)
   for edge in edges {
     rank_chain(edit links, edge.source, edit ranks, edit ranked)

@@ -14,35 +14,48 @@ fn fork(if_held: BlockId, held: Count, if_not: BlockId, failed: Count) -> Traffi
 
 fn unlisted(block: Traffic) -> Traffic { Traffic { ..block, takes_every_way: true } }
 
+fn ranks_of_all(blocks: [Traffic]) -> List<Size> { ranks(blocks, List.filled(blocks.size, true)) }
+
 test "the common arm of an if-else runs straight through" {
-  expect ranks([fork(2, 90, 1, 10), go(3, 10), go(3, 90), stop]) == [0, 3, 1, 2]
+  expect ranks_of_all([fork(2, 90, 1, 10), go(3, 10), go(3, 90), stop]) == [0, 3, 1, 2]
 }
 
 test "a loop's test moves to its foot, where it needs no jump" {
-  expect ranks([go(1, 1), fork(3, 1, 2, 99), go(1, 99), stop]) == [0, 2, 1, 3]
+  expect ranks_of_all([go(1, 1), fork(3, 1, 2, 99), go(1, 99), stop]) == [0, 2, 1, 3]
 }
 
 test "nothing goes in front of the entry" {
-  expect ranks([fork(2, 1, 1, 99), go(0, 99), stop]) == [0, 1, 2]
+  expect ranks_of_all([fork(2, 1, 1, 99), go(0, 99), stop]) == [0, 1, 2]
 }
 
 test "the rarest chain is last" {
   blocks = [fork(1, 1, 2, 99), go(4, 1), fork(3, 9, 4, 90), go(4, 9), stop]
-  expect ranks(blocks) == [0, 4, 1, 3, 2]
+  expect ranks_of_all(blocks) == [0, 4, 1, 3, 2]
 }
 
 test "the ways out of an unlisted block join the chains after all the counted edges" {
   blocks = [fork(3, 9, 1, 1), unlisted(fork(2, 0, 3, 0)), stop, unlisted(go(4, 0)), stop]
-  expect ranks(blocks) == [0, 3, 4, 1, 2]
+  expect ranks_of_all(blocks) == [0, 3, 4, 1, 2]
 }
 
 test "among edges with no count, a jump is first, and then the way that a branch runs on" {
-  expect ranks([unlisted(fork(1, 0, 2, 0)), stop, stop]) == [0, 2, 1]
-  expect ranks([unlisted(fork(1, 0, 2, 0)), unlisted(go(2, 0)), stop]) == [0, 1, 2]
+  expect ranks_of_all([unlisted(fork(1, 0, 2, 0)), stop, stop]) == [0, 2, 1]
+  expect ranks_of_all([unlisted(fork(1, 0, 2, 0)), unlisted(go(2, 0)), stop]) == [0, 1, 2]
+}
+
+test "an edge to a cold block doesn't keep a quieter one out of the chains" {
+  blocks = [fork(1, 3, 3, 2), go(2, 3), fork(2, 9, 1, 3), stop]
+  expect ranks(blocks, [true, false, true, true]) == [0, 4, 2, 1]
+}
+
+test "a hot block that only cold ones lead to comes last, and doesn't split the entry's chain" {
+  blocks = [fork(1, 2, 4, 90), go(3, 2), go(3, 2), stop, fork(2, 2, 5, 88), stop]
+  found = ranks(blocks, [true, false, false, true, true, true])
+  expect [found[0], found[4], found[5]] == [0, 1, 2] and found[3] > 2
 }
 
 // The same job, done plainly with a list for each chain. Returns the blocks in their new order.
-fn plain_order(blocks: [Traffic]) -> List<Int> {
+fn plain_order(blocks: [Traffic], is_hot: [Bool]) -> List<Int> {
   var edges = List<(Int, Int, Int, Int)>()
   for id, block in blocks {
     match block.exit {
@@ -55,6 +68,7 @@ fn plain_order(blocks: [Traffic]) -> List<Int> {
     }
   }
 
+  edges = edges.filter(edge => is_hot[edge.2] and is_hot[edge.3])
   counted = edges.filter(edge => edge.0 > 0).sorted_by(edge => (-edge.0, edge.1))
   uncounted = edges.filter(edge => edge.0 == 0 and blocks[edge.2].takes_every_way)
   used = counted + uncounted.sorted_by(edge => edge.1)
@@ -93,8 +107,11 @@ fn expect_plain_ranks(seed: u32, counts: [Count]) {
     }
   })
 
-  found = ranks(blocks)
-  for rank, id in plain_order(blocks) { expect found[id] == rank }
+  for is_hot in [List.filled(size, true), List.filled_by(size, id => id == 0 or rng.below(3) > 0)] {
+    found = ranks(blocks, is_hot)
+    order = plain_order(blocks, is_hot)
+    for id, rank in found { expect rank == (order.find(id) else size) }
+  }
 }
 
 // The counts are small, so that there are many ties and unused edges.

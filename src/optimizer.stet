@@ -8,23 +8,32 @@ import ./machine { BlockId, Ending }
 import ./program { Function }
 import ./traffic { Traffic, describes, stays_in_what_ran }
 
-pub fn best_layout(function: Function, traffic: [Traffic]) -> Layout {
+// Puts the blocks that `is_hot` marks in the hot area, and the others in the cold one.
+pub fn best_layout(function: Function, traffic: [Traffic], is_hot: [Bool]) -> Layout {
   proved require describes(traffic, function) and stays_in_what_ran(traffic)
+  proved require is_hot.size == traffic.size and (is_hot[0] or not is_hot.has(true))
   claim result.keeps_successors(function)
   claim result.keeps_branches(function)
   claim result.has_each_block_once(function)
   claim result.starts_at_entry()
-  claim result.is_split_by(traffic.map(block => block.has_run))
-  claim cost.jumps_in(traffic, result.hot) + cost.jumps_in(traffic, result.cold)
-    <= cost.jumps_as_written(function, traffic)
+  claim result.is_split_by(is_hot)
+  claim if is_hot == traffic.map(block => block.has_run) {
+    cost.jumps_in(traffic, result.hot) + cost.jumps_in(traffic, result.cold)
+      <= cost.jumps_as_written(function, traffic)
+  }
 
-  ran = blocks_where(traffic, has_run: true)
-  cold = blocks_where(traffic, has_run: false)
-  in_order = arrange(function, traffic, ran, cold)
-  proof moving_out_costs_nothing(function, traffic, ran, cold, in_order)
+  hot = blocks_where(is_hot, true)
+  cold = blocks_where(is_hot, false)
+  in_order = arrange(function, traffic, is_hot, hot, cold)
+  prove if is_hot == traffic.map(block => block.has_run) {
+    cost.jumps_in(traffic, in_order.hot) + cost.jumps_in(traffic, in_order.cold)
+      <= cost.jumps_as_written(function, traffic)
+  } by {
+    moving_out_costs_nothing(function, traffic, is_hot, hot, cold, in_order)
+  }
 
   // Chains are built greedily, and can do worse than the order that the function already has.
-  chained = arrange(function, traffic, in_chains(traffic, ran), cold)
+  chained = arrange(function, traffic, is_hot, in_chains(traffic, is_hot, hot), cold)
   if cost.taken_jumps(traffic, chained) < cost.taken_jumps(traffic, in_order) {
     chained
   } else {
@@ -33,14 +42,21 @@ pub fn best_layout(function: Function, traffic: [Traffic]) -> Layout {
 }
 
 // Places the blocks in these orders. No choice of orders can break the function.
-fn arrange(function: Function, traffic: [Traffic], hot: [BlockId], cold: [BlockId]) -> Layout {
+fn arrange(
+  function: Function,
+  traffic: [Traffic],
+  is_hot: [Bool],
+  hot: [BlockId],
+  cold: [BlockId],
+) -> Layout {
   proved require describes(traffic, function)
-  proved require is_area(hot, traffic, true) and is_area(cold, traffic, false)
+  proved require is_hot.size == traffic.size and (is_hot[0] or not is_hot.has(true))
+  proved require is_area(hot, is_hot, true) and is_area(cold, is_hot, false)
   claim result.keeps_successors(function)
   claim result.keeps_branches(function)
   claim result.has_each_block_once(function)
   claim result.starts_at_entry()
-  claim result.is_split_by(traffic.map(block => block.has_run))
+  claim result.is_split_by(is_hot)
   claim is_placed(result.hot, traffic, hot) and is_placed(result.cold, traffic, cold)
 
   Layout { hot: place(function, traffic, hot), cold: place(function, traffic, cold) }
@@ -48,44 +64,41 @@ fn arrange(function: Function, traffic: [Traffic], hot: [BlockId], cold: [BlockI
 
 // Leaves the entry first, and puts the other blocks in order of rank. No choice of ranks can lose
 // one.
-fn in_chains(traffic: [Traffic], take ran: List<BlockId>) -> List<BlockId> {
-  proved require is_area(ran, traffic, true)
-  claim is_area(result, traffic, true)
+fn in_chains(traffic: [Traffic], is_hot: [Bool], take hot: List<BlockId>) -> List<BlockId> {
+  proved require is_area(hot, is_hot, true)
+  claim is_area(result, is_hot, true)
 
-  ranks = chains.ranks(traffic)
-  var order = ran
+  ranks = chains.ranks(traffic, is_hot)
+  var order = hot
   if order.size > 1 { order[1..].sort_by_int(id => ranks[id]) }
   order
 }
 
-fn blocks_where(traffic: [Traffic], has_run: Bool) -> List<BlockId> {
-  claim is_area(result, traffic, has_run)
-  claim is_in_order(result, traffic, has_run)
+fn blocks_where(marks: [Bool], wanted: Bool) -> List<BlockId> {
+  claim is_area(result, marks, wanted)
+  claim is_in_order(result, marks, wanted)
 
   var ids = List<BlockId>()
-  for id, block in traffic {
-    if block.has_run == has_run { ids.push(id) }
+  for id, mark in marks {
+    if mark == wanted { ids.push(id) }
   }
 
   ids
 }
 
-// The list has each block that has run, or each that hasn't, exactly once, and nothing else. If the
-// entry is one of them, it's first.
-spec fn is_area(ids: [BlockId], traffic: [Traffic], has_run: Bool) -> Bool {
-  ids.all(id => id < traffic.size and traffic[id].has_run == has_run)
-    and (if traffic.size > 0 and traffic[0].has_run == has_run { ids.first() == 0 })
-    and every id, block in traffic {
-      ids.count(each => each == id) == Int(block.has_run == has_run)
-    }
+// The list has each block whose mark is the one that's wanted, exactly once, and nothing else. If
+// the entry is one of them, it's first.
+spec fn is_area(ids: [BlockId], marks: [Bool], wanted: Bool) -> Bool {
+  ids.all(id => id < marks.size and marks[id] == wanted)
+    and (if marks.size > 0 and marks[0] == wanted { ids.first() == 0 })
+    and every id, mark in marks { ids.count(each => each == id) == Int(mark == wanted) }
 }
 
 // The blocks keep their order, so any two that were neighbors still are.
-spec fn is_in_order(ids: [BlockId], traffic: [Traffic], has_run: Bool) -> Bool {
-  ids.map(id => Int(id))
-      == range_list(0, traffic.size).filter(id => traffic.get(id)?.has_run == has_run)
+spec fn is_in_order(ids: [BlockId], marks: [Bool], wanted: Bool) -> Bool {
+  ids.map(id => Int(id)) == range_list(0, marks.size).filter(id => marks.get(id) == wanted)
     and every at, id in ids {
-      if traffic.get(id + 1)?.has_run == has_run { ids.get(at + 1) == id + 1 }
+      if marks.get(id + 1) == wanted { ids.get(at + 1) == id + 1 }
     }
 }
 

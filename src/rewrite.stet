@@ -121,7 +121,7 @@ fn lay_out(function: Function, profile: Profile, ran: [Bool]) -> (Layout, Row) {
   claim matches_real_calls(function, profile, result.0, result.1)
 
   counts = traffic.of(function, profile, ran)
-  chosen = optimizer.best_layout(function, counts)
+  chosen = optimizer.best_layout(function, counts, ran)
   written = layout.as_written(function)
   proof cost.written_layout_costs(function, counts, written)
   prove every visits: List<Visit> {

@@ -5,13 +5,15 @@ part of optimizer
 proof fn moving_out_costs_nothing(
   function: Function,
   traffic: [Traffic],
+  ran: [Bool],
   hot: [BlockId],
   cold: [BlockId],
   moved: Layout,
 ) {
   require describes(traffic, function), stays_in_what_ran(traffic)
-  require is_area(hot, traffic, true), is_area(cold, traffic, false)
-  require is_in_order(hot, traffic, true), is_in_order(cold, traffic, false)
+  require ran == traffic.map(block => block.has_run)
+  require is_area(hot, ran, true), is_area(cold, ran, false)
+  require is_in_order(hot, ran, true), is_in_order(cold, ran, false)
   require is_placed(moved.hot, traffic, hot), is_placed(moved.cold, traffic, cold)
   claim cost.jumps_in(traffic, moved.hot) + cost.jumps_in(traffic, moved.cold)
     <= cost.jumps_as_written(function, traffic)
@@ -31,7 +33,7 @@ proof fn moving_out_costs_nothing(
 
   filter_sum(
     range_list(0, traffic.size),
-    id => traffic.get(id)?.has_run == true,
+    id => ran.get(id) == true,
     id => cost.written_from(function, traffic, id),
   )
 }
