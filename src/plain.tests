@@ -86,6 +86,55 @@ pub fn what_ran(program: Str, profile: Str) -> Set<Place> {
   }
 }
 
+// Returns the blocks that are rare with `--rare most`.
+pub fn rare(program: Str, profile: Str, most: Int) -> Set<Place> {
+  (calls, listed) = counts_in(profile)
+  blocks = emulator.blocks_of(program)
+  can_return = returning(program)
+  ran = what_ran(program, profile)
+  var found = Set<Place>()
+  for function, call_count in calls {
+    own = blocks.filter(block => block.function == function)
+    places: List<Place> = own.map(block => (block.function, block.label))
+    is_open = List.filled_by(own.size, at => {
+      not listed.has(places[at])
+        and own[at].lines.all(line => line.words[0] != "call" or can_return.has(line.words[1]))
+    })
+
+    // Each count is followed by itself, along the open blocks that have no branch.
+    var arrivals: List<(Text, Int)> = [(own[0].label, call_count)]
+    for at, place in places {
+      counts = listed.get(place) else continue
+      for position, way in ways_out(own, at) { arrivals.push((way, counts[position])) }
+    }
+
+    var reached = Map<Text, Int>()
+    for (first, count) in arrivals {
+      var label = first, passed = Set<Text>()
+      while passed.add(label) {
+        reached.get_or_insert(label, 0) += count
+        at = own.find_where(block => block.label == label) else panic("the label is defined")
+        if is_open[at] and ways_out(own, at) is [next] { label = next }
+      }
+    }
+
+    var has_gap = false, quiet = List<Place>()
+    for at, place in places {
+      if not ran.has(place) { continue }
+      if is_open[at] and ways_out(own, at).size == 2 { has_gap = true }
+      left = listed.get(place)?.sum() else 0
+      if left <= most and (reached.get(place.1) else 0) <= most { quiet.push(place) }
+    }
+
+    is_whole = quiet.size == places.count(place => ran.has(place))
+    if not has_gap {
+      found.extend(quiet.filter(place => is_whole or place != places[0]))
+    }
+  }
+
+  found
+}
+
 // Returns the labels that a block leads to, in the order in which a profile counts them.
 fn ways_out(blocks: [emulator.Block], at: Size) -> List<Text> {
   block = blocks[at]

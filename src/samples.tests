@@ -57,6 +57,9 @@ pub fn any_program(edit rng: random.Rng) -> Text {
 // Half of the limits are low enough to stop most runs.
 pub fn random_limit(edit rng: random.Rng) -> Int { 1 + rng.below([20, max_blocks][rng.below(2)]) }
 
+// Returns an N for `--rare`. Most are near the counts of a short run.
+pub fn random_threshold(edit rng: random.Rng) -> Int { [1, 1, 2, 2, 3, 5, 12, 1000][rng.below(8)] }
+
 pub fn random_input(edit rng: random.Rng) -> List<Int> {
   List.filled_by(max_blocks, _ => rng.below(5))
 }

@@ -90,7 +90,7 @@ pub fn of(function: Function, profile: Profile, ran: [Bool]) -> List<Traffic> {
 }
 
 // Returns how often control reached each block.
-fn count_arrivals(function: Function, profile: Profile) -> List<Count> {
+pub fn count_arrivals(function: Function, profile: Profile) -> List<Count> {
   proved require profile.exits.size == function.blocks.size
   claim result.size == function.blocks.size and result[0] >= profile.calls
   claim every id in 0..result.size {

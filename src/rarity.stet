@@ -1,0 +1,39 @@
+// Finds the blocks that hardly ever ran.
+import ./coverage { explains }
+import ./profile { Profile }
+import ./program { Function }
+import ./traffic
+
+// The highest count that a rare block can have.
+pub type Threshold = Int where it >= 1, "has to be at least 1"
+
+// Returns whether each of the function's blocks is rare. With no threshold, none is.
+pub fn of(function: Function, profile: Profile, ran: [Bool], threshold: Threshold?) -> List<Bool> {
+  proved require explains(ran, function, profile)
+
+  most = threshold else return List.filled(ran.size, false)
+  if has_gap(function, profile, ran) { return List.filled(ran.size, false) }
+
+  // A block that isn't listed is never taken to have been left more often than it was reached.
+  arrivals = traffic.count_arrivals(function, profile)
+  var is_rare = List.filled_by(ran.size, id => {
+    ran[id] and max(arrivals[id], profile.exits[id]?.total else 0) <= most
+  })
+
+  // A function starts at its first block, so the entry can't move out ahead of the others.
+  if is_rare != ran { is_rare[0] = false }
+  is_rare
+}
+
+// Whether the profile may be hiding a busy path. A dead end never gets to its branch, so hides
+// none.
+fn has_gap(function: Function, profile: Profile, ran: [Bool]) -> Bool {
+  if not profile.is_listed { return true }
+  for id, has_run in ran {
+    if has_run and profile.is_open(function, id) and function.exit(id) is :fork(_, _, _) {
+      return true
+    }
+  }
+
+  false
+}
