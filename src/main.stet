@@ -8,6 +8,7 @@ import ./interpreter { BlockLimit, Code, Limits }
 import ./parser
 import ./printer
 import ./profile
+import ./rarity { Threshold }
 import ./report
 import ./rewrite
 import ./source
@@ -17,12 +18,17 @@ import ./source
 data Options {
   program: cli.File?,
   profile: cli.File?,
-  out: cli.File,  // where to write the new program, or the profile that's recorded
+  out: cli.File,     // where to write the new program, or the profile that's recorded
+  rare: Threshold?,  // when laying out, also move blocks that ran N times or fewer
   command: Command?,
 }
 
 Options is cli.Cli {
-  program as "PROGRAM", profile as "PROFILE", out as "-o --out", command as "COMMAND"
+  program as "PROGRAM",
+  profile as "PROFILE",
+  out as "-o --out",
+  rare as "--rare N",
+  command as "COMMAND"
 }
 
 type Command =
@@ -44,7 +50,7 @@ type Failure = bad_input(Text) | bad_argument(Text) | write_failed(Text) | fault
 claim never uses files except [files.read, io.save_or_print]
 claim never uses io.save_or_print except [lay_out, record]
 
-fn lay_out(program_file: cli.File, profile_file: cli.File, out: cli.File) {
+fn lay_out(program_file: cli.File, profile_file: cli.File, out: cli.File, rare: Threshold?) {
   claim io.save_or_print.calls.size <= 1
   claim if succeeds {
     io.save_or_print returned _ and printer.print returned _ and report.text called
@@ -61,19 +67,20 @@ fn lay_out(program_file: cli.File, profile_file: cli.File, out: cli.File) {
   }
 
   // What's written and what's reported come from one rewrite, which keeps the rules for the program
-  // and the profile that were read.
+  // and the profile that were read, and the threshold that was given.
   claim rewrite.of.calls.size <= 1
-  claim before rewrite.of(program, profiles) {
-    last parser.parse returned parsed
+  claim before rewrite.of(program, profiles, threshold) {
+    threshold == rare
+      and last parser.parse returned parsed
       and identical(parsed, program)
       and last profile.parse returned counted
       and counted == profiles
   }
 
   claim before printer.print(program, layouts, _) {
-    last rewrite.of(given, profiles) returned rewritten
+    last rewrite.of(given, profiles, _) returned rewritten
       and identical(given, program)
-      and rewritten.keeps_the_rules(program, profiles)
+      and rewritten.keeps_the_rules(program, profiles, rare)
       and rewritten.layouts == layouts
   }
 
@@ -85,7 +92,7 @@ fn lay_out(program_file: cli.File, profile_file: cli.File, out: cli.File) {
   profile_text = read_input(profile_file, out)
   program = parser.parse(program_text) catch e { fail mistake(program_file, e) }
   profiles = profile.parse(profile_text, program) catch e { fail mistake(profile_file, e) }
-  rewritten = rewrite.of(program, profiles)
+  rewritten = rewrite.of(program, profiles, rare)
   {
     shares_stdout = is_standard_output(out)
     io.save_or_print(out.path(), add => {
@@ -223,8 +230,10 @@ fn obey(options: Options) {
   claim before io.save_or_print(path, _) { path == options.out.path() }
 
   match (options.command, options.program, options.profile) {
+    (some(:record(_, _, _)), _, _) if options.rare is not none =>
+      fail Failure.bad_argument("--rare can't be used with `record` (see --help)")
     (some(:record(program, inputs, chosen)), _, _) => record(program, inputs, options.out, chosen)
-    (none, some(program), some(profile)) => lay_out(program, profile, options.out)
+    (none, some(program), some(profile)) => lay_out(program, profile, options.out, options.rare)
     else =>
       fail Failure.bad_argument("too few arguments for PROGRAM PROFILE: expected 2 (see --help)")
   }

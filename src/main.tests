@@ -74,10 +74,10 @@ test "a file whose lines end in a lone CR is refused, and isn't taken for one co
 
 // Runs the tool, expects this report, and returns the new program. In the inputs and the result, a
 // `/` stands for a line break.
-fn laid_out(code: Str, counts: Str, report: Str) -> Text {
+fn laid_out(code: Str, counts: Str, report: Str, options: Str = "-o out.s") -> Text {
   write_file("p.s", code.replace("/", "\n"))
   write_file("p.profile", counts.replace("/", "\n"))
-  expect run_command("p.s p.profile -o out.s") == CommandResult { stdout: "{report}\n" }
+  expect run_command("p.s p.profile {options}") == CommandResult { stdout: "{report}\n" }
   (read_file("out.s") else panic("it was written")).replace("\n", "/")
 }
 
@@ -363,5 +363,120 @@ test "whatever fails, the profile is the old file or the whole new one" with sce
   with_tool(() => {
     write_file("a.in", "")
     check_all_or_nothing("record in.s a.in a.in --entry f -o counts")
+  })
+}
+
+test "an error path that ran once goes cold with `--rare 1`, and still works" with scenarios {
+  counts = "fn main 1/  next: bne 1001 0/  check: bge 1000 1/  negative: left 1/"
+    + "  classify: bne 938 62/fn complain 1/fn note 62/"
+  report = """
+    function  taken jumps  after  change  hot bytes  after   change
+    main             3940   1003  -74.5%         64     48   -25.0%
+    complain            0      0       =         16      0  -100.0%
+    note                0      0       =          8      8        =
+    (total)          3940   1003  -74.5%         88     56   -36.4%
+    """
+
+  with_tool(() => {
+    _ = laid_out(sum, counts, report, "-o out.s --rare 1")
+    write_file("a.in", "1 2 16 3 -4\n")
+    expect run_command("record out.s a.in -o out.profile")
+      == CommandResult { stdout: "-1\n-4\n-1\na.in: halt, blocks 24, taken jumps 7\n" }
+  })
+}
+
+const get = "fn get/start:/  in r1/  bge r1, r0, sized/below:/  call warn/  li r1, 0/"
+  + "sized:/  ble r1, r2, round/clip:/  mov r1, r2/  bne r2, r0, round/broken:/  halt/"
+  + "round:/  beq r3, r0, done/up:/  addi r1, r1, 1/done:/  ret//fn warn/start:/  out r1/  ret/"
+
+test "rare blocks keep their order among those that never ran, and what they call can stay hot"
+    with scenarios {
+  counts = "fn get 500/  start: bge 495 5/  sized: ble 497 3/  clip: bne 3 0/  round: beq 494 6/"
+  written = "fn get/start:/  in r1/  blt r1, r0, below/sized:/  bgt r1, r2, clip/"
+    + "round:/  bne r3, r0, up/done:/  ret/up:/  addi r1, r1, 1/  jmp done//"
+    + "fn warn/start:/  out r1/  ret//cold//fn get/below:/  call warn/  li r1, 0/  jmp sized/"
+    + "clip:/  mov r1, r2/  bne r2, r0, round/broken:/  halt//"
+  report = """
+    function  taken jumps  after  change  hot bytes  after  change
+    get              1489     28  -98.1%         44     28  -36.4%
+    warn                0      0       =          8      8       =
+    (total)          1489     28  -98.1%         52     36  -30.8%
+    """
+
+  with_tool(() => {
+    expect laid_out(get, counts, report, "-o out.s --rare 5") == written
+  })
+}
+
+test "a function has no rare blocks if a branch that ran isn't listed" with scenarios {
+  counts = "fn get 500/  start: bge 495 5/  sized: ble 497 3/  round: beq 494 6/"
+  report = """
+    function  taken jumps  after  change  hot bytes  after  change
+    get              1486     25  -98.3%         44     52  +18.2%
+    warn                0      0       =          8      8       =
+    (total)          1486     25  -98.3%         52     60  +15.4%
+    """
+
+  with_tool(() => {
+    expect laid_out(get, counts, report, "-o out.s --rare 5") == laid_out(get, counts, report)
+  })
+}
+
+test "a block isn't rare if it was either reached or left too often" with scenarios {
+  counts = "fn get 500/  start: bge 498 2/  below: left 9/  sized: ble 497 3/  clip: bne 4 0/"
+    + "  round: beq 492 8/  up: left 1/fn warn 2/"
+  report = """
+    function  taken jumps  after  change  hot bytes  after   change
+    get              1491     27  -98.2%         44     40    -9.1%
+    warn                0      0       =          8      0  -100.0%
+    (total)          1491     27  -98.2%         52     40   -23.1%
+    """
+
+  with_tool(() => {
+    expect laid_out(get, counts, report, "-o out.s --rare 4").ends_with(
+      "/cold//fn get/clip:/  mov r1, r2/  bne r2, r0, round/broken:/  halt//"
+        + "fn warn/start:/  out r1/  ret//"
+    )
+  })
+}
+
+test "rare blocks move even if that saves fewer jumps" with scenarios {
+  code = "fn main/start:/  in r1/test:/  beq r1, r0, finish/body:/  addi r1, r1, -1/  jmp step/"
+    + "finish:/  out r2/  out r3/  halt/step:/  addi r2, r2, 1/  bge r2, r3, test/"
+    + "wrap:/  li r2, 0/  jmp finish/"
+  counts = "fn main 2/  start: left 2/  test: beq 0 100/  body: left 100/  step: bge 98 2/"
+    + "  wrap: left 2/"
+  report = """
+    function  taken jumps  after  change  hot bytes  after  change
+    main              200    102  -49.0%         44     24  -45.5%
+    (total)           200    102  -49.0%         44     24  -45.5%
+    """
+
+  with_tool(() => {
+    expect laid_out(code, counts, report, "-o out.s --rare 2")
+      .ends_with("/cold//fn main/finish:/  out r2/  out r3/  halt/wrap:/  li r2, 0/  jmp finish//")
+  })
+}
+
+test "a bad N, or `--rare` with `record`, is refused and nothing is written" with scenarios {
+  too_low = "--rare: has to be at least 1"
+  not_a_number = "--rare has to be an integer"
+  misplaced = "--rare can't be used with `record`"
+  cases: List<(Str, Str)> = [
+    ("in.s counts -o other --rare 0", too_low),
+    ("in.s counts -o other --rare -1", too_low),
+    ("in.s counts -o other --rare 1.5", not_a_number),
+    ("in.s counts -o other --rare few", not_a_number),
+    ("record in.s a.in --entry f -o other --rare 2", misplaced),
+    ("--rare 2 record in.s a.in --entry f -o other", misplaced),
+  ]
+
+  with_tool(() => {
+    write_file("a.in", "3\n")
+    for (arguments, message) in cases {
+      expect run_command(arguments)
+        == CommandResult { exit_code: 2, stderr: "hotpath: {message} (see --help)\n" }
+      expect read_file("other") is none
+    }
   })
 }

@@ -1,11 +1,32 @@
 // Finds the blocks that hardly ever ran.
 import ./coverage { explains }
+import ./machine { BlockId }
 import ./profile { Profile }
 import ./program { Function }
 import ./traffic
 
 // The highest count that a rare block can have.
 pub type Threshold = Int where it >= 1, "has to be at least 1"
+
+// The profile has no gap, and the counts that it lists into this block, and out of it, are within
+// the threshold. Estimates can still add to those.
+pub spec fn allows(
+  function: Function,
+  profile: Profile,
+  ran: [Bool],
+  threshold: Threshold?,
+  id: BlockId,
+) -> Bool {
+  threshold is some(most)
+    and profile.is_listed
+    and (every each, has_run in ran {
+      if has_run and function.leads(each) is some(:fork(_, _, _)) {
+        profile.exits.get(each) is some(some(_)) or function.blocks.get(each)?.is_dead_end == true
+      }
+    })
+    and traffic.listed_arrivals(function, profile, function.blocks.size, id) <= most
+    and (if profile.exits.get(id) is some(some(exits)) { exits.total <= most })
+}
 
 // Returns whether each of the function's blocks is rare. With no threshold, none is.
 pub fn of(function: Function, profile: Profile, ran: [Bool], threshold: Threshold?) -> List<Bool> {

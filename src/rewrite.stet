@@ -2,24 +2,26 @@
 import ./cost
 import ./coverage
 import ./layout { Layout }
-import ./optimizer
 import ./profile { Profile }
 import ./program { Function, Program }
+import ./rarity { Threshold }
 import ./report { Row }
 import ./runs { Visit, agrees_with, gave, visits_to }
+import ./split
 import ./traffic { Traffic }
 
 // Both lists have an item for each of the program's functions.
 pub data Rewrite { layouts: List<Layout>, rows: List<Row> }
 
-pub fn of(program: Program, profiles: [Profile]) -> Rewrite {
+// With a threshold, rare blocks go to the cold area too, where that can be done.
+pub fn of(program: Program, profiles: [Profile], threshold: Threshold?) -> Rewrite {
   require profiles.size == program.functions.size
-  claim result.keeps_the_rules(program, profiles)
+  claim result.keeps_the_rules(program, profiles, threshold)
 
   ran = coverage.of(program, profiles)
   var layouts = List<Layout>(), rows = List<Row>()
   for position, function in program.functions {
-    (chosen, row) = lay_out(function, profiles[position], ran[position])
+    (chosen, row) = lay_out(function, profiles[position], ran[position], threshold)
     layouts.push(chosen)
     rows.push(row)
   }
@@ -28,17 +30,24 @@ pub fn of(program: Program, profiles: [Profile]) -> Rewrite {
 }
 
 // Rules 1 to 6 of NOTES.md, as far as they're about layouts and numbers, and not about text.
-pub spec fn Rewrite.keeps_the_rules(self, program: Program, profiles: [Profile]) -> Bool {
+pub spec fn Rewrite.keeps_the_rules(
+  self,
+  program: Program,
+  profiles: [Profile],
+  threshold: Threshold?,
+) -> Bool {
   size = program.functions.size
   profiles.size == size
     and @layouts.size == size
     and @rows.size == size
-    and is_split_by_what_ran(@layouts, program, profiles)
+    and is_split_by_what_ran(@layouts, program, profiles, threshold)
     and every position, function in program.functions {
-      does_the_same(function, @layouts[position])
-        and follows_the_profile(function, profiles[position], @layouts[position], @rows[position])
-        and matches_real_calls(function, profiles[position], @layouts[position], @rows[position])
-        and survives_gaps(function, profiles[position], @layouts[position])
+      profile = profiles[position]
+      chosen = @layouts[position]
+      does_the_same(function, chosen)
+        and follows_the_profile(function, profile, threshold, chosen, @rows[position])
+        and matches_real_calls(function, profile, threshold, chosen, @rows[position])
+        and survives_gaps(function, profile, threshold, chosen)
     }
 }
 
@@ -50,14 +59,41 @@ spec fn does_the_same(function: Function, chosen: Layout) -> Bool {
     and chosen.starts_at_entry()
 }
 
-// For any counts and any gaps, the hot area has just the blocks that count as having run.
-spec fn is_split_by_what_ran(layouts: [Layout], program: Program, profiles: [Profile]) -> Bool {
+// For any counts and any gaps, the hot area has just the blocks that count as having run, apart
+// from rare ones.
+spec fn is_split_by_what_ran(
+  layouts: [Layout],
+  program: Program,
+  profiles: [Profile],
+  threshold: Threshold?,
+) -> Bool {
   opaque
   any ran: List<List<Bool>> {
     coverage.is_what_ran(ran, program, profiles)
       and ran.size == layouts.size
-      and every position, chosen in layouts { chosen.is_split_by(ran[position]) }
+      and every position, chosen in layouts {
+        is_split_fairly(
+          program.functions[position],
+          profiles[position],
+          threshold,
+          chosen,
+          ran[position],
+        )
+      }
   }
+}
+
+// Each hot block ran, and each cold one either didn't or may be rare. With no threshold, none may.
+spec fn is_split_fairly(
+  function: Function,
+  profile: Profile,
+  threshold: Threshold?,
+  chosen: Layout,
+  ran: [Bool],
+) -> Bool {
+  chosen.hot.all(placed => ran.get(placed.block) == true) and chosen.cold.all(placed => {
+    ran.get(placed.block) == false or rarity.allows(function, profile, ran, threshold, placed.block)
+  })
 }
 
 // For any counts, the row measures the function as it was read and the chosen layout by the same
@@ -65,6 +101,7 @@ spec fn is_split_by_what_ran(layouts: [Layout], program: Program, profiles: [Pro
 spec fn follows_the_profile(
   function: Function,
   profile: Profile,
+  threshold: Threshold?,
   chosen: Layout,
   row: Row,
 ) -> Bool {
@@ -78,7 +115,13 @@ spec fn follows_the_profile(
     and any counts: List<Traffic> {
       traffic.describes(counts, function)
         and traffic.has_listed_counts(counts, profile)
-        and chosen.is_split_by(counts.map(block => block.has_run))
+        and is_split_fairly(
+          function,
+          profile,
+          threshold,
+          chosen,
+          counts.map(block => block.has_run),
+        )
         and row.before.taken_jumps == cost.jumps_as_written(function, counts)
         and row.after.taken_jumps
           == cost.jumps_in(counts, chosen.hot) + cost.jumps_in(counts, chosen.cold)
@@ -87,41 +130,67 @@ spec fn follows_the_profile(
 
 // If the profile is exact, the row has the jumps that those calls take before and after, and the
 // cold area has just the blocks that they never visit, though an unlisted function may stay hot.
-// This uses none of the code that counts.
-spec fn matches_real_calls(function: Function, profile: Profile, chosen: Layout, row: Row) -> Bool {
+// With a threshold, it can also have those that they visit no more often than that. This uses none
+// of the code that counts.
+spec fn matches_real_calls(
+  function: Function,
+  profile: Profile,
+  threshold: Threshold?,
+  chosen: Layout,
+  row: Row,
+) -> Bool {
   opaque
   every visits: List<Visit> {
     if gave(visits, function, profile) {
       row.before.taken_jumps == visits.count(visit => visit.jumps(function))
         and row.after.taken_jumps == chosen.jumps_during(visits)
         and (not profile.is_listed or chosen.hot.all(placed => visits_to(visits, placed.block) > 0))
-        and chosen.cold.all(placed => visits_to(visits, placed.block) == 0)
+        and chosen.cold.all(placed => visits_to(visits, placed.block) <= (threshold else 0))
     }
   }
 }
 
 // However many blocks an exact profile leaves out, none that really ran goes cold, so long as the
-// function has a hot part at all.
-spec fn survives_gaps(function: Function, profile: Profile, chosen: Layout) -> Bool {
+// function has a hot part at all. With a threshold, that's so if it leaves out the function, or a
+// branch that the calls got to.
+spec fn survives_gaps(
+  function: Function,
+  profile: Profile,
+  threshold: Threshold?,
+  chosen: Layout,
+) -> Bool {
   opaque
   every visits: List<Visit> {
-    if agrees_with(visits, function, profile) and not chosen.hot.is_empty() {
+    has_gap = not profile.is_listed or visits.any(visit => {
+      not visit.is_cut_short
+        and function.leads(visit.block) is some(:fork(_, _, _))
+        and profile.exits.get(visit.block) is some(none)
+    })
+
+    if agrees_with(visits, function, profile)
+        and not chosen.hot.is_empty()
+        and (threshold is none or has_gap) {
       chosen.cold.all(placed => visits_to(visits, placed.block) == 0)
     }
   }
 }
 
-fn lay_out(function: Function, profile: Profile, ran: [Bool]) -> (Layout, Row) {
+fn lay_out(
+  function: Function,
+  profile: Profile,
+  ran: [Bool],
+  threshold: Threshold?,
+) -> (Layout, Row) {
   proved require coverage.explains(ran, function, profile)
   proved require not profile.is_listed or coverage.has_none_extra(ran, function, profile)
-  claim result.0.is_split_by(ran)
-  claim survives_gaps(function, profile, result.0)
+  claim is_split_fairly(function, profile, threshold, result.0, ran)
+  claim survives_gaps(function, profile, threshold, result.0)
   claim does_the_same(function, result.0)
-  claim follows_the_profile(function, profile, result.0, result.1)
-  claim matches_real_calls(function, profile, result.0, result.1)
+  claim follows_the_profile(function, profile, threshold, result.0, result.1)
+  claim matches_real_calls(function, profile, threshold, result.0, result.1)
 
   counts = traffic.of(function, profile, ran)
-  chosen = optimizer.best_layout(function, counts, ran)
+  chosen = split.lay_out(function, counts, ran, rarity.of(function, profile, ran, threshold))
   written = layout.as_written(function)
   proof cost.written_layout_costs(function, counts, written)
   prove every visits: List<Visit> {

@@ -10,9 +10,9 @@ import ./samples { max_blocks, random_input, sample }
 
 data Rewritten { text: Text, costs: List<(Text, cost.Cost, cost.Cost)> }
 
-fn rewritten(text: Str, counts: Str) -> Rewritten {
+fn rewritten(text: Str, counts: Str, threshold: Threshold? = none) -> Rewritten {
   program = parser.parse(text)
-  rewrite = of(program, profiles.parse(counts, program))
+  rewrite = of(program, profiles.parse(counts, program), threshold)
   var out = ""
   printer.print(program, rewrite.layouts, piece => out.add(piece))
   Rewritten { text: out, costs: rewrite.rows.map(row => ("{row.name}", row.before, row.after)) }
@@ -263,5 +263,72 @@ test "on any input and limit, the old and new programs write the same and end th
     }
 
     expect outcome(written.text, entry, input, limits) == outcome(given.text, entry, input, limits)
+  }
+}
+
+const lap = "fn f\na:\nb:\n  blt r1, r2, b\n"
+
+test "a rare block stays hot if moving it would take more jumps than there were" {
+  code = "{lap}c:\n  ret\n\n"
+  expect rewritten(code, "fn f 1\nb: blt 99 1", 1).text == code
+}
+
+test "a rare block moves if that takes just as many jumps as there were" {
+  expect rewritten("{lap}  jmp c\nc:\n  ret\n", "fn f 1\nb: blt 99 1", 1).text
+    == "{lap}  jmp c\n\ncold\n\nfn f\nc:\n  ret\n\n"
+}
+
+test "a function whose blocks are all rare moves whole, in its written order" {
+  code = "fn f\na:\n  jmp c\nb:\n  ret\nnever:\n  halt\nc:\n  jmp b\n\n"
+  expect rewritten(code, "fn f 3", 3).text == "cold\n\n{code}"
+}
+
+test "with `--rare`, the program does the same, and the report has its real costs" (seed: u32) {
+  given = samples.batch(seed)
+  var rng = random.new(seed)
+  threshold = samples.random_threshold(edit rng)
+  written = rewritten(given.text, recorded(given), threshold)
+  expect contents(written.text) == contents(given.text)
+  old_runs = given.runs_of(given.text)
+  new_runs = given.runs_of(written.text)
+  expect new_runs.map(run => (run.visited, run.output, run.end))
+    == old_runs.map(run => (run.visited, run.output, run.end))
+  for (function, before, after) in written.costs {
+    expect before.taken_jumps == old_runs.sum(run => run.taken_jumps.get(function) else 0)
+    expect after.taken_jumps == new_runs.sum(run => run.taken_jumps.get(function) else 0)
+    expect after.taken_jumps <= before.taken_jumps
+    expect after.hot_bytes == real_cost(written.text, [], function).hot_bytes
+  }
+
+  for line in emulator.lines_of(written.text) {
+    visits = old_runs.sum(run => run.visited.count(place => place == (line.function, line.label)))
+    expect if line.is_cold { visits <= threshold } else { visits > 0 }
+  }
+}
+
+test "for any counts, `--rare` moves only rare blocks, keeps their order and adds no jumps" (
+  seed: u32,
+) {
+  given = sample(seed)
+  var rng = random.new(seed)
+  for whole in [given.profile, samples.random_counts(edit rng, given.text)] {
+    counts = if rng.below(3) == 0 { samples.with_gaps(edit rng, whole) } else { whole }
+    threshold = samples.random_threshold(edit rng)
+    written = rewritten(given.text, counts, threshold)
+    expect emulator.run(written.text, given.input, max_blocks).visited == given.run.visited
+    expect written.costs.all(costs => costs.2.taken_jumps <= costs.1.taken_jumps)
+
+    ran = plain.what_ran(given.text, counts)
+    rare = plain.rare(given.text, counts, threshold)
+    var cold = List<emulator.Place>()
+    for line in emulator.lines_of(written.text) {
+      place: emulator.Place = (line.function, line.label)
+      expect rare.has(place) or line.is_cold == not ran.has(place)
+      if line.is_cold and line.words.is_empty() { cold.push(place) }
+    }
+
+    places: List<emulator.Place> =
+      emulator.blocks_of(given.text).map(block => (block.function, block.label))
+    expect cold.sorted_by(place => place.0[..]) == places.filter(place => cold.has(place))
   }
 }

@@ -64,6 +64,12 @@ pub spec fn tallies(traffic: [Traffic], visits: [Visit]) -> Bool {
   }
 }
 
+// How often the function's calls, and the listed blocks before `end`, are said to reach this block.
+pub spec fn listed_arrivals(function: Function, profile: Profile, end: BlockId, id: Int) -> Int {
+  range_list(0, end).sum(at => listed_to(function, profile, at, id))
+    + if id == 0 { profile.calls } else { 0 }
+}
+
 // Returns the traffic of each of the function's blocks. `ran` says which of them ran.
 pub fn of(function: Function, profile: Profile, ran: [Bool]) -> List<Traffic> {
   proved require explains(ran, function, profile)

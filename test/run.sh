@@ -48,6 +48,14 @@ for output in /dev/stdout /dev/fd/1 stdout-link; do
   diff expected err
 done
 
+# The same goes with --rare. Here `finish` and `twice` move, and `note` goes with them.
+expect_exit 0 "$PROGRAM" "$examples/sum.s" "$examples/sum.profile" -o rare.s --rare 62
+mv out rare-report
+expect_text rare-report '88     40'
+expect_exit 0 "$PROGRAM" "$examples/sum.s" "$examples/sum.profile" -o /dev/stdout --rare 62
+diff rare.s out
+diff rare-report err
+
 # Any other output leaves the report where it was, as does throwing both away.
 for output in other.s /dev/null /dev/stderr; do
   expect_exit 0 "$PROGRAM" "$examples/sum.s" "$examples/sum.profile" -o "$output"
