@@ -50,6 +50,8 @@
   counts as having run.
 - A rare block still counts as having run, so an unlisted function that it calls stays hot.
 - All of a function's rare blocks go cold, unless it would then take more jumps than it did before.
+  In that case, rare blocks that run on into one another move or stay together, and the groups that
+  look cheapest move, as far as the jumps allow. That needn't move the most blocks that could be.
 - `--rare`'s N is from 1 to 2^63 - 1, as `--limit`'s is. `record` refuses `--rare`.
 - A function can return if there's a way from its entry to a `ret` on which every call can. One in
   another file is taken to return. A block that calls a function that can't return is a *dead end*.

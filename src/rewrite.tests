@@ -278,6 +278,32 @@ test "a rare block moves if that takes just as many jumps as there were" {
     == "{lap}  jmp c\n\ncold\n\nfn f\nc:\n  ret\n\n"
 }
 
+test "an error path moves even where the loop's exit can't, and a second pass changes nothing" {
+  hot = "fn f\na:\nb:\n  beq r1, r0, error\nc:\n  blt r1, r2, b\nd:\n  ret\n"
+  error = "error:\n  out r1\nquit:\n  halt\n"
+  counts = "fn f 2\nb: beq 1 999\nc: blt 998 1"
+  expected = "{hot}\ncold\n\nfn f\n{error}\n"
+  expect rewritten(hot + error, counts, 1).text == expected
+  expect rewritten(expected, counts, 1).text == expected
+}
+
+test "the jumps that a function saves pay for as many of its rare blocks as they can" {
+  // Each of six loops runs on into a rare block, and moving that adds two jumps. Dropping the
+  // entry's `jmp` saves one for each call.
+  calls = each(0..=12)
+  var code = "fn f\nstart:\n  jmp loop0\n", counts = "fn f {calls}\n"
+  for at in 0..6 {
+    code.add("loop{at}:\n  blt r1, r2, loop{at}\nrare{at}:\n  out r1\n")
+    counts.add("loop{at}: blt 9 1\n")
+  }
+
+  written = rewritten("{code}end:\n  jmp end\n", "{counts}end: left 9", 1)
+  (_, before, after) = written.costs[0]
+  expect after.taken_jumps == before.taken_jumps - calls % 2
+  expect emulator.lines_of(written.text).count(line => line.is_cold and line.words.is_empty())
+    == calls / 2
+}
+
 test "a function whose blocks are all rare moves whole, in its written order" {
   code = "fn f\na:\n  jmp c\nb:\n  ret\nnever:\n  halt\nc:\n  jmp b\n\n"
   expect rewritten(code, "fn f 3", 3).text == "cold\n\n{code}"

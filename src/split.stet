@@ -1,12 +1,14 @@
 // Chooses which of a function's blocks go to the cold area.
 import ./cost
 import ./layout { Layout }
+import ./machine { BlockId }
 import ./optimizer
 import ./program { Function }
+import ./stretches
 import ./traffic { Traffic, describes, stays_in_what_ran }
 
-// Lays out the function with the blocks that never ran in the cold area, and the rare ones too
-// unless it would then take more jumps than it does as it's written.
+// Lays out the function with the blocks that never ran in the cold area, and the rare ones too,
+// as far as that takes no more jumps than the function does as it's written.
 pub fn lay_out(function: Function, traffic: [Traffic], ran: [Bool], is_rare: [Bool]) -> Layout {
   proved require describes(traffic, function) and stays_in_what_ran(traffic)
   proved require ran == traffic.map(block => block.has_run)
@@ -23,8 +25,42 @@ pub fn lay_out(function: Function, traffic: [Traffic], ran: [Bool], is_rare: [Bo
 
   written = layout.as_written(function)
   proof cost.written_layout_costs(function, traffic, written)
-  if cost.taken_jumps(traffic, all_moved) <= cost.taken_jumps(traffic, written) { return all_moved }
-  optimizer.best_layout(function, traffic, ran)
+  max_jumps = cost.taken_jumps(traffic, written)
+  if cost.taken_jumps(traffic, all_moved) <= max_jumps { return all_moved }
+
+  // Move the cheapest stretches, and find how many by halving. Trying them one at a time would take
+  // quadratic time.
+  var best = optimizer.best_layout(function, traffic, ran)
+  movable = stretches.cheapest_first(traffic, best.hot.map(placed => placed.block), is_common)
+  var moved = 0, too_many = movable.size
+  while moved + 1 < too_many {
+    invariant is_acceptable(best, function, traffic, is_rare)
+
+    count = (moved + too_many) / 2
+    tried = optimizer.best_layout(function, traffic, without(ran, is_common, movable[..count]))
+    if cost.taken_jumps(traffic, tried) <= max_jumps {
+      best = tried
+      moved = count
+    } else {
+      too_many = count
+    }
+  }
+
+  best
+}
+
+// Returns which blocks are hot once these stretches have moved. None can move a common block.
+fn without(ran: [Bool], is_common: [Bool], moved: [List<BlockId>]) -> List<Bool> {
+  proved require is_common.size == ran.size
+  claim result.size == ran.size
+  claim every id, is_hot in result { is_hot == ran[id] or is_hot == is_common[id] }
+
+  var is_hot = copy ran
+  for stretch in moved {
+    for id in stretch { is_hot[id] = is_common[id] }
+  }
+
+  is_hot
 }
 
 // The layout does what the function did, with no more jumps. Each block that never ran is cold, and

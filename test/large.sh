@@ -6,16 +6,19 @@ set -eu
 blocks=${BLOCKS:-1000000}
 
 # Takes a name, and the taken jumps and hot bytes that the total should have, before and after.
+# Any more arguments are options.
 check() {
-  "$PROGRAM" "$1.s" "$1.profile" -o new.s > report
+  name=$1 expected="$2 $3 $4 $5"
+  shift 5
+  "$PROGRAM" "$name.s" "$name.profile" -o new.s "$@" > report
   totals=$(awk '$1 == "(total)" { print $2, $3, $5, $6 }' report)
-  if [ "$totals" != "$2 $3 $4 $5" ]; then
-    echo "$1: expected the totals $2 $3 $4 $5, but got $totals"
+  if [ "$totals" != "$expected" ]; then
+    echo "$name: expected the totals $expected, but got $totals"
     exit 1
   fi
 
-  if [ "$(grep -c ':$' new.s)" != "$(grep -c ':$' "$1.s")" ]; then
-    echo "$1: the number of blocks has changed"
+  if [ "$(grep -c ':$' new.s)" != "$(grep -c ':$' "$name.s")" ]; then
+    echo "$name: the number of blocks has changed"
     exit 1
   fi
 }
@@ -41,6 +44,8 @@ units small 5
 check small $((190 * n)) $((20 * n)) $((36 * n + 4 * n / 5)) $((32 * n + 4 * n / 5))
 units huge $n
 check huge $((190 * n)) $((20 * n)) $((36 * n + 4)) $((32 * n + 4))
+check small $((190 * n)) $((20 * n)) $((36 * n + 4 * n / 5)) $((20 * n + 4 * n / 5)) --rare 10
+check huge $((190 * n)) $((20 * n)) $((36 * n + 4)) $((20 * n + 4)) --rare 10
 
 # One path of jumps, written backward.
 awk -v blocks="$blocks" 'BEGIN {
@@ -49,6 +54,7 @@ awk -v blocks="$blocks" 'BEGIN {
 }' > jumps.s
 echo "fn f 7" > jumps.profile
 check jumps $((7 * (blocks + 1))) 0 $((4 * (blocks + 2))) 4
+check jumps $((7 * (blocks + 1))) $((7 * (blocks + 1))) $((4 * (blocks + 2))) 0 --rare 7
 
 # Two chains of calls. Only the last function of each shows whether the others can return. It isn't
 # listed, but stays hot.
@@ -80,3 +86,18 @@ awk -v blocks="$blocks" 'BEGIN {
   for (i = 1; i <= blocks; i++) print "b" i ": left 2"
 }' > left.profile
 check left $((7 + 2 * blocks)) 0 $((4 * (blocks + 2))) 4
+
+# Loops that each run on into a rare block, which takes two more jumps if it moves. Dropping the
+# entry's jump saves just enough to move half of them.
+n=$((blocks / 2))
+awk -v n="$n" 'BEGIN {
+  print "fn f\nstart:\n  jmp loop0"
+  print "fn f", n > "loops.profile"
+  for (i = 0; i < n; i++) {
+    print "loop" i ":\n  blt r1, r2, loop" i "\nrare" i ":\n  out r1\n  out r2"
+    print "loop" i ": blt 9 1" > "loops.profile"
+  }
+  print "end:\n  jmp end"
+  print "end: left 9" > "loops.profile"
+}' > loops.s
+check loops $((10 * n + 9)) $((10 * n + 9)) $((12 * n + 8)) $((10 * n + 4)) --rare 1

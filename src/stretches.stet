@@ -1,0 +1,66 @@
+// Groups a function's rare blocks into stretches, and guesses which are the cheapest to move. Like
+// the chains, this only proposes. Whatever it says, src/split.stet keeps the rules.
+import ./machine { BlockId }
+import ./profile { Count }
+import ./traffic { Traffic }
+
+// Rare blocks that run on into one another, so that it would cost jumps to part them. `price` is
+// about how many jumps it adds to move them all.
+data Stretch { blocks: List<BlockId>, price: i128 }
+
+// `order` is the hot area with every rare block still in it, and `is_common` marks its other
+// blocks, which include the entry. Stretches of the same price keep their order.
+pub fn cheapest_first(
+  traffic: [Traffic],
+  order: [BlockId],
+  is_common: [Bool],
+) -> List<List<BlockId>> {
+  var stretches = List<Stretch>(), start = 0
+  for at, id in order {
+    if is_common[id] {
+      start = at + 1
+      continue
+    }
+
+    after = order.get(at + 1)
+    if after is some(next) and not is_common[next] and runs_on(traffic[id], next) > 0 { continue }
+    blocks = order[start..=at]
+    price = price_of(traffic, order[start - 1], blocks, after, is_common)
+    stretches.push(Stretch { blocks, price })
+    start = at + 1
+  }
+
+  stretches.sort_by(stretch => stretch.price)
+  stretches.map(stretch => stretch.blocks)
+}
+
+// Each way that now runs on, and wouldn't once the blocks had moved, would take a jump. But the
+// blocks before and after them would become neighbors.
+fn price_of(
+  traffic: [Traffic],
+  before: BlockId,
+  blocks: [BlockId],
+  after: BlockId?,
+  is_common: [Bool],
+) -> i128 {
+  var price = i128(runs_on(traffic[before], blocks[0])) - runs_on(traffic[before], after)
+  for at, id in blocks {
+    next = blocks.get(at + 1)
+    next_when_cold = is_common[id + 1..].find(false).map(distance => id + 1 + distance)
+    if next is none or next != next_when_cold { price += runs_on(traffic[id], next else after) }
+  }
+
+  price
+}
+
+// Returns how often the block would run on into `next`, if that were placed straight after it.
+fn runs_on(block: Traffic, next: BlockId?) -> Count {
+  match block.exit {
+    :stop => 0
+    :go(target) => if next == target { block.exits } else { 0 }
+    :fork(_, if_held, if_not) => max(
+      if next == if_held { block.held } else { 0 },
+      if next == if_not { block.exits - block.held } else { 0 },
+    )
+  }
+}
