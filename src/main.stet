@@ -228,6 +228,8 @@ fn report_error(exit_code: u8, message: Str) -> u8 {
 fn obey(options: Options) {
   claim io.save_or_print.calls.size <= 1
   claim before io.save_or_print(path, _) { path == options.out.path() }
+  claim before lay_out(_, _, _, rare) { rare == options.rare }
+  claim if options.rare is not none { record never called }
 
   match (options.command, options.program, options.profile) {
     (some(:record(_, _, _)), _, _) if options.rare is not none =>

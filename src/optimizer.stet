@@ -17,7 +17,9 @@ pub fn best_layout(function: Function, traffic: [Traffic], is_hot: [Bool]) -> La
   claim result.has_each_block_once(function)
   claim result.starts_at_entry()
   claim result.is_split_by(is_hot)
-  claim if is_hot == traffic.map(block => block.has_run) {
+
+  // Moving out just what never ran adds no jump, and nor does moving the whole function.
+  claim if is_hot == traffic.map(block => block.has_run) or not is_hot.has(true) {
     cost.jumps_in(traffic, result.hot) + cost.jumps_in(traffic, result.cold)
       <= cost.jumps_as_written(function, traffic)
   }
@@ -30,6 +32,13 @@ pub fn best_layout(function: Function, traffic: [Traffic], is_hot: [Bool]) -> La
       <= cost.jumps_as_written(function, traffic)
   } by {
     moving_out_costs_nothing(function, traffic, is_hot, hot, cold, in_order)
+  }
+
+  prove if not is_hot.has(true) {
+    cost.jumps_in(traffic, in_order.hot) + cost.jumps_in(traffic, in_order.cold)
+      <= cost.jumps_as_written(function, traffic)
+  } by {
+    moving_whole_costs_nothing(function, traffic, is_hot, hot, cold, in_order)
   }
 
   // Chains are built greedily, and can do worse than the order that the function already has.

@@ -3,6 +3,7 @@ import ./coverage { explains }
 import ./machine { BlockId }
 import ./profile { Profile }
 import ./program { Function }
+import ./runs { Visit, gave, visits_to }
 import ./traffic
 
 // The highest count that a rare block can have.
@@ -31,6 +32,27 @@ pub spec fn allows(
 // Returns whether each of the function's blocks is rare. With no threshold, none is.
 pub fn of(function: Function, profile: Profile, ran: [Bool], threshold: Threshold?) -> List<Bool> {
   proved require explains(ran, function, profile)
+  claim result.size == ran.size and (not result[0] or result == ran)
+  claim every id, is_rare in result {
+    if is_rare { ran[id] and allows(function, profile, ran, threshold, id) }
+  }
+
+  // By an exact profile, a block's count is how often it was really visited.
+  claim every visits: List<Visit> {
+    if gave(visits, function, profile) and threshold is some(most) {
+      every id, is_rare in result { not is_rare or visits_to(visits, id) <= most }
+    }
+  }
+
+  claim every visits: List<Visit> {
+    if gave(visits, function, profile)
+        and threshold is some(most)
+        and profile.is_listed
+        and (every id, has_run in ran { has_run == (visits_to(visits, id) > 0) }) {
+      (every id in 1..ran.size { result[id] == (0 < visits_to(visits, id) <= most) })
+        and if (every id in 0..ran.size { visits_to(visits, id) <= most }) { result == ran }
+    }
+  }
 
   most = threshold else return List.filled(ran.size, false)
   if has_gap(function, profile, ran) { return List.filled(ran.size, false) }

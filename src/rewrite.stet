@@ -130,8 +130,8 @@ spec fn follows_the_profile(
 
 // If the profile is exact, the row has the jumps that those calls take before and after, and the
 // cold area has just the blocks that they never visit, though an unlisted function may stay hot.
-// With a threshold, it can also have those that they visit no more often than that. This uses none
-// of the code that counts.
+// With a threshold, it can also have those that they visit no more often than that, and has the
+// whole of a listed function that has no others. This uses none of the code that counts.
 spec fn matches_real_calls(
   function: Function,
   profile: Profile,
@@ -146,6 +146,12 @@ spec fn matches_real_calls(
         and row.after.taken_jumps == chosen.jumps_during(visits)
         and (not profile.is_listed or chosen.hot.all(placed => visits_to(visits, placed.block) > 0))
         and chosen.cold.all(placed => visits_to(visits, placed.block) <= (threshold else 0))
+        and if profile.is_listed
+            and (every id in 0..function.blocks.size {
+              visits_to(visits, id) <= (threshold else 0)
+            }) {
+              chosen.hot.is_empty()
+            }
     }
   }
 }

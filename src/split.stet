@@ -16,8 +16,13 @@ pub fn lay_out(function: Function, traffic: [Traffic], ran: [Bool], is_rare: [Bo
   claim is_acceptable(result, function, traffic, is_rare)
   claim if is_rare[0] { result.hot.is_empty() }
 
+  // A rare block stays hot only if moving all of them would add jumps.
+  claim result.hot.all(placed => is_rare.get(placed.block) == false)
+    or cost.taken_jumps(traffic, optimizer.best_layout(function, traffic, common(ran, is_rare)))
+      > cost.jumps_as_written(function, traffic)
+
   if not is_rare.has(true) { return optimizer.best_layout(function, traffic, ran) }
-  is_common = List.filled_by(ran.size, id => ran[id] and not is_rare[id])
+  is_common = common(ran, is_rare)
   all_moved = optimizer.best_layout(function, traffic, is_common)
 
   // A function that moves whole keeps its order, which costs no jump.
@@ -47,6 +52,15 @@ pub fn lay_out(function: Function, traffic: [Traffic], ran: [Bool], is_rare: [Bo
   }
 
   best
+}
+
+// Returns whether each block ran and isn't rare.
+fn common(ran: [Bool], is_rare: [Bool]) -> List<Bool> {
+  proved require is_rare.size == ran.size
+  claim result.size == ran.size
+  claim every id, is_common in result { is_common == (ran[id] and not is_rare[id]) }
+
+  List.filled_by(ran.size, id => ran[id] and not is_rare[id])
 }
 
 // Returns which blocks are hot once these stretches have moved. None can move a common block.

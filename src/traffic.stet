@@ -99,6 +99,7 @@ pub fn of(function: Function, profile: Profile, ran: [Bool]) -> List<Traffic> {
 pub fn count_arrivals(function: Function, profile: Profile) -> List<Count> {
   proved require profile.exits.size == function.blocks.size
   claim result.size == function.blocks.size and result[0] >= profile.calls
+  claim every id, count in result { count >= listed_arrivals(function, profile, result.size, id) }
   claim every id in 0..result.size {
     has_listed_arrivals(result, function.leads(id), profile.exits[id])
   }
@@ -126,6 +127,7 @@ pub fn count_arrivals(function: Function, profile: Profile) -> List<Count> {
   arrivals[0] = profile.calls
   for at in 0..size {
     invariant arrivals.size == size and arrivals[0] >= profile.calls
+    invariant every id, count in arrivals { count == listed_arrivals(function, profile, at, id) }
     invariant every id in 0..at {
       has_listed_arrivals(arrivals, function.leads(id), profile.exits[id])
     }

@@ -1,4 +1,4 @@
-// The lemma behind rule 2.
+// The lemmas behind rule 2.
 part of optimizer
 
 // A block that loses its neighbor to the cold area never ran on into it, so takes no more jumps.
@@ -34,6 +34,40 @@ proof fn moving_out_costs_nothing(
   filter_sum(
     range_list(0, traffic.size),
     id => ran.get(id) == true,
+    id => cost.written_from(function, traffic, id),
+  )
+}
+
+// Each block is still followed by the one that it could run on into.
+proof fn moving_whole_costs_nothing(
+  function: Function,
+  traffic: [Traffic],
+  is_hot: [Bool],
+  hot: [BlockId],
+  cold: [BlockId],
+  moved: Layout,
+) {
+  require describes(traffic, function), is_hot.size == traffic.size, not is_hot.has(true)
+  require is_area(hot, is_hot, true), is_area(cold, is_hot, false), is_in_order(cold, is_hot, false)
+  require is_placed(moved.hot, traffic, hot), is_placed(moved.cold, traffic, cold)
+  claim cost.jumps_in(traffic, moved.hot) + cost.jumps_in(traffic, moved.cold)
+    <= cost.jumps_as_written(function, traffic)
+
+  prove moved.hot.is_empty()
+  prove every placed in moved.cold {
+    cost.jumps_from(traffic, placed.block, placed.ending)
+      <= cost.written_from(function, traffic, placed.block)
+  }
+
+  prove cost.jumps_in(traffic, moved.cold)
+    <= moved.cold.sum(placed => cost.written_from(function, traffic, placed.block))
+  prove moved.cold.map(placed => Int(placed.block)) == cold.map(id => Int(id))
+  prove moved.cold.sum(placed => cost.written_from(function, traffic, placed.block))
+    == cold.map(id => Int(id)).sum(id => cost.written_from(function, traffic, id))
+
+  filter_sum(
+    range_list(0, traffic.size),
+    id => is_hot.get(id) == false,
     id => cost.written_from(function, traffic, id),
   )
 }
