@@ -39,6 +39,7 @@ pub fn lay_out(function: Function, traffic: [Traffic], ran: [Bool], is_rare: [Bo
   movable = stretches.cheapest_first(traffic, best.hot.map(placed => placed.block), is_common)
   var moved = 0, too_many = movable.size
   while moved + 1 < too_many {
+    // Only a layout that has been measured is kept, so a poor guess at a price can't add jumps.
     invariant is_acceptable(best, function, traffic, is_rare)
 
     count = (moved + too_many) / 2

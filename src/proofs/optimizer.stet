@@ -61,7 +61,6 @@ proof fn moving_whole_costs_nothing(
 
   prove cost.jumps_in(traffic, moved.cold)
     <= moved.cold.sum(placed => cost.written_from(function, traffic, placed.block))
-  prove moved.cold.map(placed => Int(placed.block)) == cold.map(id => Int(id))
   prove moved.cold.sum(placed => cost.written_from(function, traffic, placed.block))
     == cold.map(id => Int(id)).sum(id => cost.written_from(function, traffic, id))
 
