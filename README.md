@@ -3,7 +3,8 @@
 Reorders the blocks of each function in a program, by counts of how its branches went, so that the
 common paths run straight through. It joins blocks into chains along the busiest edges, flips
 branches and adds or drops jumps to suit, and moves blocks that never ran to a distant, cold area.
-It can also get those counts, by [running the program](#recording-a-profile).
+It can move [those that hardly ever ran](#moving-rare-blocks) there too, and get the counts by
+[running the program](#recording-a-profile).
 
     stet build -o tmp/hotpath
     tmp/hotpath examples/sum.s examples/sum.profile -o tmp/sum.s
@@ -82,6 +83,27 @@ of such blocks counts as one lap for each arrival. So if a run halted inside a c
 that can also return, the report can be wrong, a block that never ran can stay hot, and the real
 jumps can rise. To rule that out, list every block that makes a call and then jumps or runs on.
 
+## Moving rare blocks
+
+    hotpath PROGRAM PROFILE -o OUT --rare N
+
+This moves rare blocks to the cold area too. N is a whole number, at least 1.
+
+**A block that ran is rare** if it was reached at most N times and left at most N times, by the same
+counts and estimates as the report. A function's calls reach its entry.
+- An entry is rare only if every block of its function that ran is. Then the function moves whole.
+- A gap may hide a busy path. So a function has no rare blocks if the profile leaves it out, or
+  leaves out a branch of it that counts as having run. One after a call that can't return doesn't.
+- A loop with no branch counts as one lap for each arrival, so list it with `left` if it's busy.
+
+In the cold area, a function's blocks keep their written order. The hot ones are chained by the
+edges among them. A rare block still ran, so an unlisted function that it calls stays hot.
+
+**A function still never takes more jumps than it did,** counting those to, from and within the cold
+area. It may save fewer. If moving all of its rare blocks would take more, the ones that look
+cheapest move, as far as the jumps allow. So an error path can go cold while a loop's exit stays
+hot. That search needn't find the most that could move, and takes about 3 s for a million blocks.
+
 ## Recording a profile
 
     hotpath record PROGRAM INPUT... -o PROFILE [--entry NAME] [--limit N]
@@ -123,12 +145,15 @@ The tool reads text into blocks and counts, chooses a layout for each function, 
 **Proved of the layouts and the report's rows,** for any blocks and any counts (src/rewrite.stet):
 - Whatever is in the registers, each block leads to the same block as before, and the function
   starts at the same block. Each block is placed exactly once.
-- The hot area has just the blocks that count as having run: those that a count leads to or from,
-  the entry of a function that has any count above 0, and whatever the two rules for gaps add to
-  those. The cold area has all the others.
+- Without `--rare`, the hot area has just the blocks that count as having run: those that a count
+  leads to or from, the entry of a function that has any count above 0, and whatever the two rules
+  for gaps add to those. The cold area has all the others.
+- With `--rare N`, all those others are still cold. A block that ran is cold only if its function
+  has no gap, and its listed counts add up to at most N on the way in, and at most N on the way out.
 - If a function's listed blocks have the exact counts of some calls, then whichever blocks are left
-  out, none that those calls visit is cold, unless the whole function is.
-- A function's taken jumps, as the report counts them, don't rise.
+  out, none that those calls visit is cold, unless the whole function is. With `--rare`, that holds
+  if the function is left out, or a branch that those calls got to.
+- A function's taken jumps, as the report counts them, don't rise, with or without `--rare`.
 - Its row has its name, and the taken jumps and hot bytes of the function as it was read and of the
   layout that's passed on to be written.
 - Say that the profile has the exact counts of a function's calls, of each of its branches, and of
@@ -139,6 +164,15 @@ The tool reads text into blocks and counts, chooses a layout for each function, 
   return. For any other profile, the row's jumps rest on estimates, which are only tested.
 - The same holds if the profile has the exact counts of the calls and of each block that they
   entered and that doesn't end with `ret` or `halt`, even where a limit cut them short.
+- With either of those profiles and `--rare N`, the row's jumps are still the real ones. The cold
+  area has the blocks that are never visited, and none that's visited more than N times. A listed
+  function moves whole if none of its blocks is visited more than N times.
+
+**Proved of rare blocks,** a step at a time (src/rarity.stet and src/split.stet):
+- By such an exact profile, the blocks after a listed function's entry that are found to be rare are
+  just those that are visited from 1 to N times.
+- A block that's found to be rare stays hot only if the tool's layout with all of them cold would
+  take more jumps than the function did.
 
 **Proved of recording,** a step at a time (src/interpreter.stet and src/instruction.stet):
 - `add`, `sub`, `mul`, `div` and `rem` give the exact answer, wrapped to 64 bits, and of those only
@@ -175,6 +209,9 @@ Indexes and sums that aren't proved safe are checked at run time.
 - Putting the functions' parts together into a file, and that this text means what the layouts do.
 - The report's table, with its totals and percentages.
 - That the chains save any jumps. They're compared with a plain version, and so are the estimates.
+- With `--rare`, that estimates add to a block's count as they should when the profile isn't exact,
+  and which rare blocks move when not all of them can.
+- That the cold blocks keep their written order.
 - That the output file is written whole or not at all.
 - That a whole recording's counts are exact, and that its text fits the program and has those
   counts. The report's jumps and the cold area rest on that.
@@ -185,6 +222,7 @@ An emulator that shares no code with the tool runs random programs before and af
 instruction and register, recursion, calls that never return or sometimes halt, odd names and untidy
 spacing. The tests compare the blocks visited, the output, each block's exact text, the jumps really
 taken, the hot bytes and which blocks are cold, and they leave lines out of the profiles at random.
+The rare blocks are compared with those that a plain version finds.
 Each condition is also tried on each pair of registers, flipped and not. The tool's own runs are
 compared with the emulator's, from any entry and with small limits on blocks, calls and addresses,
 and so are the profiles that it records. A script reaches each real limit in the built tool.
