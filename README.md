@@ -142,45 +142,49 @@ laying out by it estimates nothing, however the runs ended.
 ## What's proved, and what's tested
 The tool reads text into blocks and counts, chooses a layout for each function, and writes text.
 
-**Proved of the layouts and the report's rows,** for any blocks and any counts (src/rewrite.stet):
+**Proved for any program and profile** (src/rewrite.stet):
 - Whatever is in the registers, each block leads to the same block as before, and the function
   starts at the same block. Each block is placed exactly once.
-- Without `--rare`, the hot area has just the blocks that count as having run: those that a count
-  leads to or from, the entry of a function that has any count above 0, and whatever the two rules
-  for gaps add to those. The cold area has all the others.
-- With `--rare N`, all those others are still cold. A block that ran is cold only if its function
-  has no gap, and its listed counts add up to at most N on the way in, and at most N on the way out.
-- If a function's listed blocks have the exact counts of some calls, then whichever blocks are left
-  out, none that those calls visit is cold, unless the whole function is. With `--rare`, that holds
-  if the function is left out, or a branch that those calls got to.
 - A function's taken jumps, as the report counts them, don't rise, with or without `--rare`.
-- Its row has its name, and the taken jumps and hot bytes of the function as it was read and of the
-  layout that's passed on to be written.
-- Say that the profile has the exact counts of a function's calls, of each of its branches, and of
-  each of its blocks that makes a call and then jumps or runs on. Then wherever the runs halted, the
-  row has the very jumps that those calls take, before and after, and the cold area has just the
-  blocks that they never visit. A branch that they never reach needn't be listed, nor need a block
-  with no branch whose calls all came back, or one that calls a function that was found never to
-  return. For any other profile, the row's jumps rest on estimates, which are only tested.
-- The same holds if the profile has the exact counts of the calls and of each block that they
-  entered and that doesn't end with `ret` or `halt`, even where a limit cut them short.
-- With either of those profiles and `--rare N`, the row's jumps are still the real ones. The cold
-  area has the blocks that are never visited, and none that's visited more than N times. A listed
-  function moves whole if none of its blocks is visited more than N times.
+- Its row in the report measures the function that was read and the layout that was chosen. Where
+  the profile isn't exact, the row's jumps rest on estimates, which are only tested.
+- Without `--rare`, the hot area has just the blocks that count as having run. Those are the ones
+  that a count leads to or from, the entry of a function that has any count above 0, and whatever
+  the two rules under [Profiles](#profiles) add for what isn't listed.
+- With `--rare N`, a block that doesn't count as having run is still cold. One that does is cold
+  only if its function has no gap, and its listed counts add up to at most N in and at most N out.
 
-**Proved of rare blocks,** a step at a time (src/rarity.stet and src/split.stet):
-- By such an exact profile, the blocks after a listed function's entry that are found to be rare are
-  just those that are visited from 1 to N times.
-- A block that's found to be rare stays hot only if the tool's layout with all of them cold would
-  take more jumps than the function did.
+**Proved for an exact profile,** wherever the runs halted (src/rewrite.stet):
+- The report has the jumps that those runs really take, before and after, with or without `--rare`.
+- Without `--rare`, a listed function's cold blocks are just those that no run entered.
+- With `--rare N`, those are still cold, and no block that was entered more than N times is. A
+  listed function moves whole if none of its blocks was entered more than N times.
+- If lines for blocks are then left out, no block that ran goes cold, unless its whole function
+  does. With `--rare`, that's proved only where the function, or a branch that was reached,
+  is left out.
 
-**Proved of recording,** a step at a time (src/interpreter.stet and src/instruction.stet):
-- `add`, `sub`, `mul`, `div` and `rem` give the exact answer, wrapped to 64 bits, and of those only
-  a division by 0 faults.
-- When a run leaves a block, it goes to the block that the proofs about layouts say, and counts a
-  taken jump just when they do. The block's counts go up by just that one exit, and the block that
-  it enters is listed, unless that one ends with `ret` or `halt`.
-- A run that doesn't fail counts at most N blocks, and ends with `limit` just if it counts N.
+A profile is *exact* if it has the true counts of a function's calls, of each branch that was
+reached, and of each block that makes a call and then jumps or runs on. It can skip a block that
+calls a function that can't return, or one with no branch whose calls all came back. If a limit cut
+a run short, it has to count the block where that happened, and those with calls still waiting.
+`record` is meant to write such a profile, but that's only tested.
+
+**Proved of rare blocks,** in parts that aren't joined up (src/rarity.stet and src/split.stet):
+- By an exact profile, a block after a listed function's entry is found to be rare just if it was
+  entered from 1 to N times.
+- A function's rare blocks all go cold, unless the one layout that the tool tries for that takes
+  more jumps than the function did. In that case nothing says that any of them moves, or that one
+  which was already cold stays so.
+
+**Proved of recording,** in parts that aren't joined up (src/interpreter.stet and
+src/instruction.stet):
+- The arithmetic for `add`, `sub`, `mul`, `div` and `rem` gives the exact answer, wrapped to 64
+  bits, and refuses only a division by 0.
+- When a run leaves a block, it goes where the block's branch or jump says, and counts a jump just
+  if it took one. The block's counts go up by just that one exit. The block that it enters is listed
+  in the profile, unless that one ends with `ret` or `halt`.
+- A run that doesn't fail counts no more blocks than its limit, and ends with `limit` just if it
+  counts that many.
 
 **Proved of the text,** in parts that aren't joined up:
 - In a program that's accepted, no two blocks of a function have the same label, each branch and
@@ -210,13 +214,17 @@ Indexes and sums that aren't proved safe are checked at run time.
 - The report's table, with its totals and percentages.
 - That the chains save any jumps. They're compared with a plain version, and so are the estimates.
 - With `--rare`, that estimates add to a block's count as they should when the profile isn't exact,
-  and which rare blocks move when not all of them can.
+  that the blocks found to be rare are the ones that the tool tries to move, and which of them move
+  when not all can.
 - That the cold blocks keep their written order.
 - That the output file is written whole or not at all.
 - That a whole recording's counts are exact, and that its text fits the program and has those
   counts. The report's jumps and the cold area rest on that.
 - That the old and new programs write the same numbers and end the same way, over a whole run.
-- Reading inputs and operands, the other instructions and faults, and what a recording prints.
+- That each instruction does the operation that it names, on the registers that it names. That
+  includes the five whose arithmetic is proved.
+- That a run is given `--entry` and `--limit`, and counts each block that it enters.
+- Reading inputs, the other faults, what a recording prints, and the exit codes.
 
 An emulator that shares no code with the tool runs random programs before and after. They use every
 instruction and register, recursion, calls that never return or sometimes halt, odd names and untidy
