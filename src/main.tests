@@ -480,3 +480,32 @@ test "a bad N, or `--rare` with `record`, is refused and nothing is written" wit
     }
   })
 }
+
+const summing = "fn main/start:/  li r1, 0/next:/  in r2/  blt r2, r0, negative/"
+  + "count:/  add r1, r1, r2/  bne r2, r0, next/finish:/  out r1/  halt/"
+
+const negative = "negative:/  out r2/  li r1, -1/  jmp finish/"
+
+test "an error path goes cold, or stays so, when the exit that it leads to can't" with scenarios {
+  counts = "fn main 3/  start: left 3/  next: blt 2 3001/  count: bne 3000 1/  negative: left 2/"
+  written = "{summing}/cold//fn main/{negative}/"
+  stays = """
+    function  taken jumps  after  change  hot bytes  after  change
+    main             3004   3004       =         28     28       =
+    (total)          3004   3004       =         28     28       =
+    """
+
+  moves = """
+    function  taken jumps  after  change  hot bytes  after  change
+    main             3004   3004       =         40     28  -30.0%
+    (total)          3004   3004       =         40     28  -30.0%
+    """
+
+  with_tool(() => {
+    for most in [2, 3, 100] {
+      options = "-o out.s --rare {most}"
+      expect laid_out("{summing}cold/fn main/{negative}", counts, stays, options) == written
+      expect laid_out(summing + negative, counts, moves, options) == written
+    }
+  })
+}
