@@ -358,3 +358,50 @@ test "for any counts, `--rare` moves only rare blocks, keeps their order and add
     expect cold.sorted_by(place => place.0[..]) == places.filter(place => cold.has(place))
   }
 }
+
+// Returns a busy loop that runs on into its exit, and its counts. The loop branches to error paths,
+// which are written after the exit, and whose labels begin with `error`. A path can pass over a
+// block that never ran, and then halts, or jumps to the exit or back into the loop.
+fn loop_with_error_paths(edit rng: random.Rng) -> (Text, Text) {
+  var checks = "", paths = "", counts = "", calls = 1 + rng.below(4)
+  counts.add("lap: bne 1000 {calls}\n")
+  for path in 0..=rng.below(3) {
+    times = 1 + rng.below(4)
+    checks.add("check{path}:\n  blt r1, r2, error{path}.0\n")
+    counts.add("check{path}: blt {times} 1000\n")
+    steps = rng.below(3)
+    for step in 0..steps {
+      paths.add("error{path}.{step}:\n  out r1\n")
+      if rng.below(2) == 0 {
+        paths.add("  beq r1, r2, error{path}.{step + 1}\nnever{path}.{step}:\n  halt\n")
+        counts.add("error{path}.{step}: beq {times} 0\n")
+      }
+    }
+
+    ending = ["halt", "jmp exit", "jmp exit", "jmp lap"][rng.below(4)]
+    paths.add("error{path}.{steps}:\n  out r1\n  out r2\n  {ending}\n")
+    if ending != "jmp lap" { calls += times }
+  }
+
+  exit = "exit:\n{"  out r1\n".repeat(rng.below(4))}  ret\n"
+  ("fn f\nstart:\n{checks}lap:\n  bne r1, r2, check0\n{exit}{paths}", "fn f {calls}\n{counts}")
+}
+
+fn cold_labels(text: Str) -> List<Text> {
+  emulator.lines_of(text)
+    .filter(line => line.is_cold and line.words.is_empty())
+    .map(line => line.label)
+}
+
+test "every rare error path that's written out of line goes cold, whether or not the exit can" (
+  seed: u32,
+) {
+  var rng = random.new(seed)
+  for _ in 0..10 {
+    (code, counts) = loop_with_error_paths(edit rng)
+    cold = cold_labels(rewritten(code, counts, 16).text)
+    for block in emulator.blocks_of(code) {
+      expect cold.has(block.label) or not block.label.starts_with("error")
+    }
+  }
+}
