@@ -1,11 +1,7 @@
 # Notes
 
 ## Open questions about the spec
-- Should `--rare` ever add jumps? Moving a rare block can, as when a loop runs on into its exit. The
-  ticket accepts "a smaller saving", but the spec and rule 2 forbid a rise. So they win, and in such
-  a function some rare blocks stay hot.
-- Is a dead end's unlisted branch a gap, for `--rare`? It's taken not to be, since the branch is
-  never reached and can hide no busy path. So that function can have rare blocks.
+None.
 
 ## Rules that must always hold
 1. Whatever my profile says or leaves out, my program does what it did before: whatever is in the
@@ -47,11 +43,11 @@
   times, by the report's counts and estimates. A function's calls reach its entry.
 - An entry is rare only if every block of its function that ran is. Then the function moves whole.
 - A function has no rare blocks if the profile leaves it out, or leaves out a branch of it that
-  counts as having run.
+  counts as having run. A dead end's unlisted branch is no such gap.
 - A rare block still counts as having run, so an unlisted function that it calls stays hot.
 - All of a function's rare blocks go cold, unless it would then take more jumps than it did before.
-  In that case, rare blocks that run on into one another move or stay together, and the groups that
-  look cheapest move, as far as the jumps allow. That needn't move the most blocks that could be.
+  In that case, those that are written out of line move first. Then the cheapest-looking stretches
+  of them move, and then single blocks, as far as the jumps allow. That needn't be the best choice.
 - `--rare`'s N is from 1 to 2^63 - 1, as `--limit`'s is. `record` refuses `--rare`.
 - A function can return if there's a way from its entry to a `ret` on which every call can. One in
   another file is taken to return. A block that calls a function that can't return is a *dead end*.

@@ -100,9 +100,22 @@ In the cold area, a function's blocks keep their written order. The hot ones are
 edges among them. A rare block still ran, so an unlisted function that it calls stays hot.
 
 **A function still never takes more jumps than it did,** counting those to, from and within the cold
-area. It may save fewer. If moving all of its rare blocks would take more, the ones that look
-cheapest move, as far as the jumps allow. So an error path can go cold while a loop's exit stays
-hot. That search needn't find the most that could move, and takes about 3 s for a million blocks.
+area. It may save fewer. If not all of its rare blocks can move, a search moves some, as far as the
+jumps allow. It takes about 3 s for a million blocks, and tries these in turn:
+1. All the rare paths that are written out of line, so that the profiled runs only jumped into them,
+   and jumped out or stopped. So an error path goes cold even where the exit that it leads to can't.
+2. Stretches of rare blocks that run on into one another, beginning with those that look cheapest.
+3. Single blocks, likewise.
+
+**The search may miss a smaller hot area.** It tries only the cheapest few at each step, and takes
+no move back. So it can miss:
+- one long block that's worth more than the short, cheaper ones that it spent the jumps on
+- a part of a stretch that's several blocks long, or blocks that can only move together
+- a block that looks dearer than one that can't move, but that could move itself
+- a move that would fit only if the hot blocks were in an order that the chains don't give
+
+It can only spend the jumps that laying out saves, so it moves most if it's given the original
+program, and not one that has been laid out already.
 
 ## Recording a profile
 

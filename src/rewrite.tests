@@ -405,3 +405,12 @@ test "every rare error path that's written out of line goes cold, whether or not
     }
   }
 }
+
+test "an error path that runs on into the exit moves by itself, if the jumps allow just that" {
+  entry = "fn f\na:\n  blt r1, r2, error\nb:\n  bne r1, r2, b\n"
+  error = "error:\n  out r1\n  out r2\n"
+  exit = "exit:\n  out r1\nagain:\n  blt r1, r2, again\n  jmp again\n"
+  counts = "fn f 4\na: blt 2 2\nb: bne 99 2\nagain: blt 99 0"
+  expect rewritten("{entry}  jmp exit\n{error}{exit}", counts, 4).text
+    == "{entry}{exit}\ncold\n\nfn f\n{error}  jmp exit\n\n"
+}

@@ -1,5 +1,5 @@
 // Chooses which of a function's blocks go to the cold area.
-import ./cost
+import ./cost { Cost }
 import ./layout { Layout }
 import ./machine { BlockId }
 import ./optimizer
@@ -23,28 +23,63 @@ pub fn lay_out(function: Function, traffic: [Traffic], ran: [Bool], is_rare: [Bo
 
   if not is_rare.has(true) { return optimizer.best_layout(function, traffic, ran) }
   is_common = common(ran, is_rare)
-  all_moved = optimizer.best_layout(function, traffic, is_common)
 
   // A function that moves whole keeps its order, which costs no jump.
-  if is_rare[0] { return all_moved }
+  if is_rare[0] { return optimizer.best_layout(function, traffic, is_common) }
 
   written = layout.as_written(function)
   proof cost.written_layout_costs(function, traffic, written)
   max_jumps = cost.taken_jumps(traffic, written)
-  if cost.taken_jumps(traffic, all_moved) <= max_jumps { return all_moved }
+  all_moved = Split(function, traffic, is_common)
+  if all_moved.cost.taken_jumps <= max_jumps { return all_moved.layout }
 
-  // Move the cheapest stretches, and find how many by halving. Trying them one at a time would take
-  // quadratic time.
-  var best = optimizer.best_layout(function, traffic, ran)
-  movable = stretches.cheapest_first(traffic, best.hot.map(placed => placed.block), is_common)
-  var moved = 0, too_many = movable.size
+  // What's out of line goes first, before the chains can join it to a block that has to stay.
+  var best = Split(function, traffic, ran)
+  aside = stretches.out_of_line(function, traffic, is_rare)
+  if not aside.is_empty() {
+    best = move_some(function, traffic, is_common, max_jumps, best, [aside])
+  }
+
+  // Moving every stretch is moving all, which has been tried.
+  var whole = stretches.cheapest_first(traffic, best.hot_order(), is_common)
+  _ = whole.pop()
+  best = move_some(function, traffic, is_common, max_jumps, best, whole)
+
+  spare_jumps = max_jumps - best.cost.taken_jumps
+  alone = stretches.affordable_alone(traffic, best.hot_order(), is_common, spare_jumps)
+  move_some(function, traffic, is_common, max_jumps, best, alone).layout
+}
+
+// A choice of hot blocks, laid out and measured.
+data Split { is_hot: List<Bool>, layout: Layout, cost: Cost }
+
+fn Split.new(function: Function, traffic: [Traffic], is_hot: [Bool]) -> Split {
+  proved require describes(traffic, function) and stays_in_what_ran(traffic)
+  proved require is_hot.size == traffic.size and is_hot[0]
+
+  chosen = optimizer.best_layout(function, traffic, is_hot)
+  Split { is_hot, cost: cost.of(function, traffic, chosen), layout: chosen }
+}
+
+fn Split.hot_order(self) -> List<BlockId> { @layout.hot.map(placed => placed.block) }
+
+// Moves the first few of these stretches, as far as the jumps allow, and finds how many by halving.
+// Trying them one at a time would take quadratic time. Only a layout that has been measured is
+// kept, so a poor guess at a price can't add jumps.
+fn move_some(
+  function: Function,
+  traffic: [Traffic],
+  is_common: [Bool],
+  max_jumps: i128,
+  take start: Split,
+  movable: [List<BlockId>],
+) -> Split {
+  was_hot = copy start.is_hot
+  var best = start, moved = 0, too_many = movable.size + 1
   while moved + 1 < too_many {
-    // Only a layout that has been measured is kept, so a poor guess at a price can't add jumps.
-    invariant is_acceptable(best, function, traffic, is_rare)
-
     count = (moved + too_many) / 2
-    tried = optimizer.best_layout(function, traffic, without(ran, is_common, movable[..count]))
-    if cost.taken_jumps(traffic, tried) <= max_jumps {
+    tried = Split(function, traffic, without(was_hot, is_common, movable[..count]))
+    if tried.cost.taken_jumps <= max_jumps {
       best = tried
       moved = count
     } else {
@@ -65,12 +100,12 @@ fn common(ran: [Bool], is_rare: [Bool]) -> List<Bool> {
 }
 
 // Returns which blocks are hot once these stretches have moved. None can move a common block.
-fn without(ran: [Bool], is_common: [Bool], moved: [List<BlockId>]) -> List<Bool> {
-  proved require is_common.size == ran.size
-  claim result.size == ran.size
-  claim every id, is_hot in result { is_hot == ran[id] or is_hot == is_common[id] }
+fn without(was_hot: [Bool], is_common: [Bool], moved: [List<BlockId>]) -> List<Bool> {
+  proved require is_common.size == was_hot.size
+  claim result.size == was_hot.size
+  claim every id, is_hot in result { is_hot == was_hot[id] or is_hot == is_common[id] }
 
-  var is_hot = copy ran
+  var is_hot = copy was_hot
   for stretch in moved {
     for id in stretch { is_hot[id] = is_common[id] }
   }

@@ -2,14 +2,32 @@
 // the chains, this only proposes. Whatever it says, src/split.stet keeps the rules.
 import ./machine { BlockId }
 import ./profile { Count }
+import ./program { Function }
 import ./traffic { Traffic }
 
 // Rare blocks that run on into one another, so that it would cost jumps to part them. `price` is
 // about how many jumps it adds to move them all.
 data Stretch { blocks: List<BlockId>, price: i128 }
 
-// `order` is the hot area with every rare block still in it, and `is_common` marks its other
-// blocks, which include the entry. Stretches of the same price keep their order.
+// Returns the rare blocks that are out of line as the function is written: those in stretches that
+// no other block runs on into, and that run on into no other. Moving them adds no jump to that
+// order.
+pub fn out_of_line(function: Function, traffic: [Traffic], is_rare: [Bool]) -> List<BlockId> {
+  var blocks = List<BlockId>(), start = 0
+  for id, block in traffic {
+    if runs_on(block, function.next(id)) > 0 { continue }
+    if not is_rare[start..=id].has(false) {
+      for each in start..=id { blocks.push(each) }
+    }
+
+    start = id + 1
+  }
+
+  blocks
+}
+
+// `order` is a hot area with rare blocks still in it, and `is_common` marks its other blocks, which
+// include the entry. Stretches of the same price keep their order.
 pub fn cheapest_first(
   traffic: [Traffic],
   order: [BlockId],
@@ -28,6 +46,25 @@ pub fn cheapest_first(
     price = price_of(traffic, order[start - 1], blocks, after, is_common)
     stretches.push(Stretch { blocks, price })
     start = at + 1
+  }
+
+  stretches.sort_by(stretch => stretch.price)
+  stretches.map(stretch => stretch.blocks)
+}
+
+// The same, but each rare block is a stretch by itself, since part of one may be able to move where
+// the whole can't. It leaves out those that look dearer than `spare_jumps`.
+pub fn affordable_alone(
+  traffic: [Traffic],
+  order: [BlockId],
+  is_common: [Bool],
+  spare_jumps: i128,
+) -> List<List<BlockId>> {
+  var stretches = List<Stretch>()
+  for at, id in order {
+    if is_common[id] { continue }
+    price = price_of(traffic, order[at - 1], [id], order.get(at + 1), is_common)
+    if price <= spare_jumps { stretches.push(Stretch { blocks: [id], price }) }
   }
 
   stretches.sort_by(stretch => stretch.price)
