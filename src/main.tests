@@ -509,3 +509,34 @@ test "an error path goes cold, or stays so, when the exit that it leads to can't
     }
   })
 }
+
+const signs = "fn main/start:/  in r1/  bge r1, r0, positive/negative:/  ret//"
+  + "cold//fn main/positive:/  out r1/  ret//"
+
+test "a rare block that's cold doesn't change places with a hot one" with scenarios {
+  report = """
+    function  taken jumps  after  change  hot bytes  after  change
+    main                2      2       =         12     12       =
+    (total)             2      2       =         12     12       =
+    """
+
+  with_tool(() => {
+    expect laid_out(signs, "fn main 4/  start: bge 2 2/", report, "-o out.s --rare 2") == signs
+  })
+}
+
+const countdown = "loop:/  addi r1, r1, -1/  bne r1, r0, loop/"
+const laps = "fn main 1/  loop: bne 99 1/"
+
+test "a rare block comes back if keeping it cold would add a jump" with scenarios {
+  code = "fn main/start:/  in r1/{countdown}done:/  out r1/  ret//"
+  report = """
+    function  taken jumps  after  change  hot bytes  after  change
+    main               99     99       =          0     20     new
+    (total)            99     99       =          0     20     new
+    """
+
+  with_tool(() => {
+    expect laid_out("cold/{code}", laps, report, "-o out.s --rare 1") == code
+  })
+}

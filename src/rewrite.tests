@@ -414,3 +414,11 @@ test "an error path that runs on into the exit moves by itself, if the jumps all
   expect rewritten("{entry}  jmp exit\n{error}{exit}", counts, 4).text
     == "{entry}{exit}\ncold\n\nfn f\n{error}  jmp exit\n\n"
 }
+
+test "a rare block stays cold when the loop before it comes back, and has first call on the jumps" {
+  near = "near:\n  blt r1, r2, near\na:\n  out r1\n  ret\n"
+  far = "far:\n  blt r1, r2, far\nb:\n  out r1\n  ret\n"
+  code = "fn f\nstart:\n  blt r1, r2, far\n  jmp near\n{near}cold\nfn f\n{far}"
+  counts = "fn f 2\nstart: blt 1 1\nnear: blt 9 1\nfar: blt 9 1"
+  expect cold_labels(rewritten(code, counts, 1).text) == ["b"]
+}
