@@ -422,3 +422,18 @@ test "a rare block stays cold when the loop before it comes back, and has first 
   counts = "fn f 2\nstart: blt 1 1\nnear: blt 9 1\nfar: blt 9 1"
   expect cold_labels(rewritten(code, counts, 1).text) == ["b"]
 }
+
+test "a second pass with `--rare` brings nothing back from the cold area" (seed: u32) {
+  given = sample(seed)
+  var rng = random.new(seed)
+  for counts in [given.profile, samples.random_counts(edit rng, given.text)] {
+    threshold = samples.random_threshold(edit rng)
+    first = rewritten(given.text, counts, threshold).text
+    second = emulator.lines_of(rewritten(first, counts, threshold).text)
+    for line in emulator.lines_of(first) {
+      expect not line.is_cold or second.all(other => {
+        other.is_cold or other.function != line.function or other.label != line.label
+      })
+    }
+  }
+}

@@ -13,6 +13,7 @@ pub fn lay_out(function: Function, traffic: [Traffic], ran: [Bool], is_rare: [Bo
   proved require describes(traffic, function) and stays_in_what_ran(traffic)
   proved require ran == traffic.map(block => block.has_run)
   proved require is_rare.size == ran.size and (not is_rare[0] or is_rare == ran)
+  proved require every id, mark in is_rare { ran[id] or not mark }
   claim is_acceptable(result, function, traffic, is_rare)
   claim if is_rare[0] { result.hot.is_empty() }
 
@@ -20,6 +21,15 @@ pub fn lay_out(function: Function, traffic: [Traffic], ran: [Bool], is_rare: [Bo
   claim result.hot.all(placed => is_rare.get(placed.block) == false)
     or cost.taken_jumps(traffic, optimizer.best_layout(function, traffic, common(ran, is_rare)))
       > cost.jumps_as_written(function, traffic)
+
+  // The rare blocks that were cold stay so, unless that by itself would add jumps.
+  claim result.hot.all(placed => {
+    placed.block < function.hot_count or is_rare.get(placed.block) == false
+  })
+    or cost.taken_jumps(
+      traffic,
+      optimizer.best_layout(function, traffic, kept(function, ran, is_rare)),
+    ) > cost.jumps_as_written(function, traffic)
 
   if not is_rare.has(true) { return optimizer.best_layout(function, traffic, ran) }
   is_common = common(ran, is_rare)
@@ -56,9 +66,32 @@ data Split { is_hot: List<Bool>, layout: Layout, cost: Cost }
 fn Split.new(function: Function, traffic: [Traffic], is_hot: [Bool]) -> Split {
   proved require describes(traffic, function) and stays_in_what_ran(traffic)
   proved require is_hot.size == traffic.size and is_hot[0]
+  claim result.is_hot == is_hot
+    and result.layout == optimizer.best_layout(function, traffic, is_hot)
+  claim result.is_sound(function, traffic)
 
   chosen = optimizer.best_layout(function, traffic, is_hot)
   Split { is_hot, cost: cost.of(function, traffic, chosen), layout: chosen }
+}
+
+// The layout does what the function did, and has just those hot blocks and that cost.
+spec fn Split.is_sound(self, function: Function, traffic: [Traffic]) -> Bool {
+  @is_hot.size == traffic.size
+    and @layout.keeps_successors(function)
+    and @layout.keeps_branches(function)
+    and @layout.has_each_block_once(function)
+    and @layout.starts_at_entry()
+    and @layout.is_split_by(@is_hot)
+    and @cost.hot_bytes == @layout.hot_bytes(function)
+    and @cost.taken_jumps
+      == cost.jumps_in(traffic, @layout.hot) + cost.jumps_in(traffic, @layout.cold)
+}
+
+// Each common block is hot, and no other is unless it was.
+spec fn is_between(is_hot: [Bool], is_common: [Bool], was_hot: [Bool]) -> Bool {
+  is_hot.size == is_common.size and was_hot.size == is_common.size and every id, mark in is_hot {
+    if mark { was_hot[id] } else { not is_common[id] }
+  }
 }
 
 fn Split.hot_order(self) -> List<BlockId> { @layout.hot.map(placed => placed.block) }
@@ -74,9 +107,18 @@ fn move_some(
   take start: Split,
   movable: [List<BlockId>],
 ) -> Split {
+  proved require describes(traffic, function) and stays_in_what_ran(traffic)
+  proved require start.is_sound(function, traffic) and start.cost.taken_jumps <= max_jumps
+  proved require is_between(start.is_hot, is_common, start.is_hot) and is_common[0]
+  claim result.is_sound(function, traffic) and result.cost.taken_jumps <= max_jumps
+  claim is_between(result.is_hot, is_common, start.is_hot)
+
   was_hot = copy start.is_hot
   var best = start, moved = 0, too_many = movable.size + 1
   while moved + 1 < too_many {
+    invariant best.is_sound(function, traffic) and best.cost.taken_jumps <= max_jumps
+    invariant is_between(best.is_hot, is_common, was_hot)
+
     count = (moved + too_many) / 2
     tried = Split(function, traffic, without(was_hot, is_common, movable[..count]))
     if tried.cost.taken_jumps <= max_jumps {
@@ -97,6 +139,17 @@ fn common(ran: [Bool], is_rare: [Bool]) -> List<Bool> {
   claim every id, is_common in result { is_common == (ran[id] and not is_rare[id]) }
 
   List.filled_by(ran.size, id => ran[id] and not is_rare[id])
+}
+
+// Returns which blocks are hot if each rare one is kept in the area that it was read in.
+fn kept(function: Function, ran: [Bool], is_rare: [Bool]) -> List<Bool> {
+  proved require is_rare.size == ran.size
+  claim result.size == ran.size
+  claim every id, is_hot in result {
+    is_hot == (ran[id] and (id < function.hot_count or not is_rare[id]))
+  }
+
+  List.filled_by(ran.size, id => ran[id] and (id < function.hot_count or not is_rare[id]))
 }
 
 // Returns which blocks are hot once these stretches have moved. None can move a common block.
