@@ -24,6 +24,8 @@ None.
 9. On any input and limit, the old and new programs write the same numbers, and end the same way
    after the same number of blocks.
 10. A recording that fails changes no file.
+11. With `--rare`, a function's rare blocks that were cold stay cold, unless keeping them there, with
+    no other rare block moved, would add jumps.
 
 ## Other rules
 - The spec's "size of the busy code" is the bytes of the hot area. Blocks that never ran count for

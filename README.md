@@ -99,6 +99,10 @@ counts and estimates as the report. A function's calls reach its entry.
 In the cold area, a function's blocks keep their written order. The hot ones are chained by the
 edges among them. A rare block still ran, so an unlisted function that it calls stays hot.
 
+**A rare block that's already cold stays cold,** unless its function would take more jumps than it
+did, with all such blocks kept cold and no other rare block moved. Then they all come back, and may
+move again like any other rare block.
+
 **A function still never takes more jumps than it did,** counting those to, from and within the cold
 area. It may save fewer. If not all of its rare blocks can move, a search moves some, as far as the
 jumps allow. It takes about 3 s for a million blocks, and tries these in turn:
@@ -186,8 +190,9 @@ a run short, it has to count the block where that happened, and those with calls
 - By an exact profile, a block after a listed function's entry is found to be rare just if it was
   entered from 1 to N times.
 - A function's rare blocks all go cold, unless the one layout that the tool tries for that takes
-  more jumps than the function did. In that case nothing says that any of them moves, or that one
-  which was already cold stays so.
+  more jumps than the function did. In that case nothing says that any of them moves.
+- A function's rare blocks that were cold stay cold, unless the layout that the tool tries for that,
+  with no other rare block moved, takes more jumps than the function did.
 
 **Proved of recording,** in parts that aren't joined up (src/interpreter.stet and
 src/instruction.stet):

@@ -23,13 +23,12 @@ pub fn lay_out(function: Function, traffic: [Traffic], ran: [Bool], is_rare: [Bo
       > cost.jumps_as_written(function, traffic)
 
   // The rare blocks that were cold stay so, unless that by itself would add jumps.
-  claim result.hot.all(placed => {
-    placed.block < function.hot_count or is_rare.get(placed.block) == false
-  })
-    or cost.taken_jumps(
-      traffic,
-      optimizer.best_layout(function, traffic, kept(function, ran, is_rare)),
-    ) > cost.jumps_as_written(function, traffic)
+  claim if optimizer.best_layout(function, traffic, kept(function, ran, is_rare)) returns unmoved {
+    adds_jumps(unmoved, function, traffic)
+      or result.hot.all(
+        placed => placed.block < function.hot_count or is_rare.get(placed.block) == false
+      )
+  }
 
   if not is_rare.has(true) { return optimizer.best_layout(function, traffic, ran) }
   is_common = common(ran, is_rare)
@@ -43,8 +42,10 @@ pub fn lay_out(function: Function, traffic: [Traffic], ran: [Bool], is_rare: [Bo
   all_moved = Split(function, traffic, is_common)
   if all_moved.cost.taken_jumps <= max_jumps { return all_moved.layout }
 
+  var best = Split(function, traffic, kept(function, ran, is_rare))
+  if best.cost.taken_jumps > max_jumps { best = Split(function, traffic, ran) }
+
   // What's out of line goes first, before the chains can join it to a block that has to stay.
-  var best = Split(function, traffic, ran)
   aside = stretches.out_of_line(function, traffic, is_rare)
   if not aside.is_empty() {
     best = move_some(function, traffic, is_common, max_jumps, best, [aside])
@@ -182,6 +183,10 @@ pub spec fn is_acceptable(
     and chosen.cold.all(placed => {
       traffic.get(placed.block)?.has_run == false or is_rare.get(placed.block) == true
     })
-    and cost.jumps_in(traffic, chosen.hot) + cost.jumps_in(traffic, chosen.cold)
-      <= cost.jumps_as_written(function, traffic)
+    and not adds_jumps(chosen, function, traffic)
+}
+
+spec fn adds_jumps(chosen: Layout, function: Function, traffic: [Traffic]) -> Bool {
+  cost.jumps_in(traffic, chosen.hot) + cost.jumps_in(traffic, chosen.cold)
+    > cost.jumps_as_written(function, traffic)
 }
