@@ -540,3 +540,29 @@ test "a rare block comes back if keeping it cold would add a jump" with scenario
     expect laid_out("cold/{code}", laps, report, "-o out.s --rare 1") == code
   })
 }
+
+test "a lone `ret` stays hot, since a jump in its place would save no byte" with scenarios {
+  report = """
+    function  taken jumps  after  change  hot bytes  after  change
+    main              100     99   -1.0%         20     16  -20.0%
+    (total)           100     99   -1.0%         20     16  -20.0%
+    """
+
+  with_tool(() => {
+    code = "fn main/start:/  in r1/  jmp loop/{countdown}done:/  ret/"
+    expect laid_out(code, laps, report, "-o out.s --rare 1") == laid_out(code, laps, report)
+  })
+}
+
+test "a lone `ret` that's already cold stays so" with scenarios {
+  code = "fn main/start:/  in r1/{countdown}  jmp done//cold//fn main/done:/  ret//"
+  report = """
+    function  taken jumps  after  change  hot bytes  after  change
+    main              100    100       =         16     16       =
+    (total)           100    100       =         16     16       =
+    """
+
+  with_tool(() => {
+    expect laid_out(code, laps, report, "-o out.s --rare 1") == code
+  })
+}
