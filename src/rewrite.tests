@@ -437,3 +437,26 @@ test "a second pass with `--rare` brings nothing back from the cold area" (seed:
     }
   }
 }
+
+fn hot_lines(text: Str, function: Str) -> List<(Text, List<Text>)> {
+  emulator.lines_of(text)
+    .filter(line => line.function == function and not line.is_cold)
+    .map(line => (line.label, line.words))
+}
+
+test "`--rare` changes the hot area of a function that was all hot only to make it smaller" (
+  seed: u32,
+) {
+  given = sample(seed)
+  var rng = random.new(seed)
+  lines = emulator.lines_of(given.text)
+  for counts in [given.profile, samples.random_counts(edit rng, given.text)] {
+    without = rewritten(given.text, counts)
+    written = rewritten(given.text, counts, samples.random_threshold(edit rng))
+    for at, (function, _, after) in written.costs {
+      if lines.any(line => line.function == function and line.is_cold) { continue }
+      expect after.hot_bytes < without.costs[at].2.hot_bytes
+        or hot_lines(written.text, function) == hot_lines(without.text, function)
+    }
+  }
+}

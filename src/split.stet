@@ -30,20 +30,24 @@ pub fn lay_out(function: Function, traffic: [Traffic], ran: [Bool], is_rare: [Bo
       )
   }
 
+  // Rare blocks leave only if that empties the hot area, or makes it smaller than with none leaving.
+  claim if none_leaving(function, traffic, ran, is_rare) returns start {
+    result == start.layout
+      or result.hot.is_empty()
+      or result.hot_bytes(function) < start.layout.hot_bytes(function)
+  }
+
   if not is_rare.has(true) { return optimizer.best_layout(function, traffic, ran) }
   is_common = common(ran, is_rare)
 
   // A function that moves whole keeps its order, which costs no jump.
   if is_rare[0] { return optimizer.best_layout(function, traffic, is_common) }
 
-  written = layout.as_written(function)
-  proof cost.written_layout_costs(function, traffic, written)
-  max_jumps = cost.taken_jumps(traffic, written)
+  max_jumps = written_jumps(function, traffic)
   all_moved = Split(function, traffic, is_common)
   if all_moved.cost.taken_jumps <= max_jumps { return all_moved.layout }
 
-  var best = Split(function, traffic, kept(function, ran, is_rare))
-  if best.cost.taken_jumps > max_jumps { best = Split(function, traffic, ran) }
+  var best = none_leaving(function, traffic, ran, is_rare)
 
   // What's out of line goes first, before the chains can join it to a block that has to stay.
   aside = stretches.out_of_line(function, traffic, is_rare)
@@ -66,7 +70,7 @@ data Split { is_hot: List<Bool>, layout: Layout, cost: Cost }
 
 fn Split.new(function: Function, traffic: [Traffic], is_hot: [Bool]) -> Split {
   proved require describes(traffic, function) and stays_in_what_ran(traffic)
-  proved require is_hot.size == traffic.size and is_hot[0]
+  proved require is_hot.size == traffic.size and (is_hot[0] or not is_hot.has(true))
   claim result.is_hot == is_hot
     and result.layout == optimizer.best_layout(function, traffic, is_hot)
   claim result.is_sound(function, traffic)
@@ -96,6 +100,25 @@ spec fn is_between(is_hot: [Bool], is_common: [Bool], was_hot: [Bool]) -> Bool {
 }
 
 fn Split.hot_order(self) -> List<BlockId> { @layout.hot.map(placed => placed.block) }
+
+// The rare blocks that were hot stay so, and those that were cold do too, unless that adds jumps.
+fn none_leaving(function: Function, traffic: [Traffic], ran: [Bool], is_rare: [Bool]) -> Split {
+  proved require describes(traffic, function) and stays_in_what_ran(traffic)
+  proved require ran == traffic.map(block => block.has_run)
+  proved require is_rare.size == ran.size and (not is_rare[0] or is_rare == ran)
+
+  unmoved = Split(function, traffic, kept(function, ran, is_rare))
+  if unmoved.cost.taken_jumps <= written_jumps(function, traffic) { return unmoved }
+  Split(function, traffic, ran)
+}
+
+fn written_jumps(function: Function, traffic: [Traffic]) -> i128 {
+  claim result == cost.jumps_as_written(function, traffic)
+
+  written = layout.as_written(function)
+  proof cost.written_layout_costs(function, traffic, written)
+  cost.taken_jumps(traffic, written)
+}
 
 // Moves the first few of these stretches, as far as the jumps allow, and finds how many by halving.
 // Trying them one at a time would take quadratic time. Only a layout that has been measured is
