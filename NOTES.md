@@ -26,6 +26,8 @@ None.
 10. A recording that fails changes no file.
 11. With `--rare`, a function's rare blocks that were cold stay cold, unless keeping them there, with
     no other rare block moved, would add jumps.
+12. A rare block leaves the hot area only if its function's hot area is then smaller than with none
+    leaving.
 
 ## Other rules
 - The spec's "size of the busy code" is the bytes of the hot area. Blocks that never ran count for
@@ -47,9 +49,9 @@ None.
 - A function has no rare blocks if the profile leaves it out, or leaves out a branch of it that
   counts as having run. A dead end's unlisted branch is no such gap.
 - A rare block still counts as having run, so an unlisted function that it calls stays hot.
-- All of a function's rare blocks go cold, unless it would then take more jumps than it did before.
-  In that case, those that are written out of line move first. Then the cheapest-looking stretches
-  of them move, and then single blocks, as far as the jumps allow. That needn't be the best choice.
+- All of a function's rare blocks go cold, unless it would then take more jumps than it did before,
+  or its hot area would be no smaller. In that case, the search that README.md describes moves some.
+  Of the layouts that it tries, it keeps the one with the smallest hot area, or the first in a tie.
 - `--rare`'s N is from 1 to 2^63 - 1, as `--limit`'s is. `record` refuses `--rare`.
 - A function can return if there's a way from its entry to a `ret` on which every call can. One in
   another file is taken to return. A block that calls a function that can't return is a *dead end*.

@@ -103,8 +103,13 @@ edges among them. A rare block still ran, so an unlisted function that it calls 
 did, with all such blocks kept cold and no other rare block moved. Then they all come back, and may
 move again like any other rare block.
 
+**Rare blocks leave a function's hot area only if that makes it smaller** than it would be with none
+of them leaving. That's judged for the whole function: a lone `ret` isn't swapped for a jump by
+itself, but can leave with other blocks. If all can leave with no rise in jumps, and that makes it
+smaller, they all do. This never brings back a block that's already cold.
+
 **A function still never takes more jumps than it did,** counting those to, from and within the cold
-area. It may save fewer. If not all of its rare blocks can move, a search moves some, as far as the
+area. It may save fewer. If its rare blocks don't all move, a search moves some, as far as the
 jumps allow. It takes about 3 s for a million blocks, and tries these in turn:
 1. All the rare paths that are written out of line, so that the profiled runs only jumped into them,
    and jumped out or stopped. So an error path goes cold even where the exit that it leads to can't.
@@ -190,7 +195,9 @@ a run short, it has to count the block where that happened, and those with calls
 - By an exact profile, a block after a listed function's entry is found to be rare just if it was
   entered from 1 to N times.
 - A function's rare blocks all go cold, unless the one layout that the tool tries for that takes
-  more jumps than the function did. In that case nothing says that any of them moves.
+  more jumps than the function did, or has no smaller a hot area than the one that it tries with
+  none leaving. In that case nothing says that any of them moves.
+- A function gets that layout with none leaving, or else a hot area that's smaller, or empty.
 - A function's rare blocks that were cold stay cold, unless the layout that the tool tries for that,
   with no other rare block moved, takes more jumps than the function did.
 

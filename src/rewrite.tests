@@ -269,13 +269,26 @@ test "on any input and limit, the old and new programs write the same and end th
 const lap = "fn f\na:\nb:\n  blt r1, r2, b\n"
 
 test "a rare block stays hot if moving it would take more jumps than there were" {
-  code = "{lap}c:\n  ret\n\n"
+  code = "{lap}c:\n{each("", "  out r1\n")}  ret\n\n"
   expect rewritten(code, "fn f 1\nb: blt 99 1", 1).text == code
 }
 
 test "a rare block moves if that takes just as many jumps as there were" {
-  expect rewritten("{lap}  jmp c\nc:\n  ret\n", "fn f 1\nb: blt 99 1", 1).text
-    == "{lap}  jmp c\n\ncold\n\nfn f\nc:\n  ret\n\n"
+  expect rewritten("{lap}  jmp c\nc:\n  out r1\n  ret\n", "fn f 1\nb: blt 99 1", 1).text
+    == "{lap}  jmp c\n\ncold\n\nfn f\nc:\n  out r1\n  ret\n\n"
+}
+
+test "the bytes saved are judged for the whole function, so a lone `ret` leaves with the others" {
+  code = "fn f\na:\n  beq r1, r0, error\nb:\n  blt r1, r2, b\n  jmp c\nc:\n  ret\nerror:\n  halt\n"
+  expect cold_labels(rewritten(code, "fn f 2\na: beq 1 1\nb: blt 99 1", 1).text) == ["c", "error"]
+}
+
+test "an error path moves even where moving every rare block would save no byte" {
+  // Moving the empty block puts a jump in its place.
+  code = "fn f\na:\n  jmp b\nb:\n  beq r1, r0, error\nc:\n  blt r1, r2, b\n"
+    + "empty:\nd:\n  jmp d\nerror:\n  halt\n"
+  counts = "fn f 2\nb: beq 1 99\nc: blt 98 1\nd: left 99"
+  expect cold_labels(rewritten(code, counts, 1).text) == ["error"]
 }
 
 test "an error path moves even where the loop's exit can't, and a second pass changes nothing" {
@@ -293,7 +306,7 @@ test "the jumps that a function saves pay for as many of its rare blocks as they
   calls = each(0..=12)
   var code = "fn f\nstart:\n  jmp loop0\n", counts = "fn f {calls}\n"
   for at in 0..6 {
-    code.add("loop{at}:\n  blt r1, r2, loop{at}\nrare{at}:\n  out r1\n")
+    code.add("loop{at}:\n  blt r1, r2, loop{at}\nrare{at}:\n  out r1\n  out r2\n")
     counts.add("loop{at}: blt 9 1\n")
   }
 

@@ -8,7 +8,7 @@ import ./stretches
 import ./traffic { Traffic, describes, stays_in_what_ran }
 
 // Lays out the function with the blocks that never ran in the cold area, and the rare ones too,
-// as far as that takes no more jumps than the function does as it's written.
+// as far as that makes the hot area smaller, with no more jumps than the function takes as written.
 pub fn lay_out(function: Function, traffic: [Traffic], ran: [Bool], is_rare: [Bool]) -> Layout {
   proved require describes(traffic, function) and stays_in_what_ran(traffic)
   proved require ran == traffic.map(block => block.has_run)
@@ -17,10 +17,13 @@ pub fn lay_out(function: Function, traffic: [Traffic], ran: [Bool], is_rare: [Bo
   claim is_acceptable(result, function, traffic, is_rare)
   claim if is_rare[0] { result.hot.is_empty() }
 
-  // A rare block stays hot only if moving all of them would add jumps.
-  claim result.hot.all(placed => is_rare.get(placed.block) == false)
-    or cost.taken_jumps(traffic, optimizer.best_layout(function, traffic, common(ran, is_rare)))
-      > cost.jumps_as_written(function, traffic)
+  // A rare block stays hot only if moving all of them would add jumps, or save no byte.
+  claim if none_leaving(function, traffic, ran, is_rare) returns start
+      and optimizer.best_layout(function, traffic, common(ran, is_rare)) returns moved {
+    result.hot.all(placed => is_rare.get(placed.block) == false)
+      or adds_jumps(moved, function, traffic)
+      or moved.hot_bytes(function) >= start.layout.hot_bytes(function)
+  }
 
   // The rare blocks that were cold stay so, unless that by itself would add jumps.
   claim if optimizer.best_layout(function, traffic, kept(function, ran, is_rare)) returns unmoved {
@@ -30,7 +33,8 @@ pub fn lay_out(function: Function, traffic: [Traffic], ran: [Bool], is_rare: [Bo
       )
   }
 
-  // Rare blocks leave only if that empties the hot area, or makes it smaller than with none leaving.
+  // Rare blocks leave only if that empties the hot area, or makes it smaller than with none
+  // leaving.
   claim if none_leaving(function, traffic, ran, is_rare) returns start {
     result == start.layout
       or result.hot.is_empty()
@@ -44,10 +48,11 @@ pub fn lay_out(function: Function, traffic: [Traffic], ran: [Bool], is_rare: [Bo
   if is_rare[0] { return optimizer.best_layout(function, traffic, is_common) }
 
   max_jumps = written_jumps(function, traffic)
-  all_moved = Split(function, traffic, is_common)
-  if all_moved.cost.taken_jumps <= max_jumps { return all_moved.layout }
-
   var best = none_leaving(function, traffic, ran, is_rare)
+  all_moved = Split(function, traffic, is_common)
+  if all_moved.cost.taken_jumps <= max_jumps and all_moved.cost.hot_bytes < best.cost.hot_bytes {
+    return all_moved.layout
+  }
 
   // What's out of line goes first, before the chains can join it to a block that has to stay.
   aside = stretches.out_of_line(function, traffic, is_rare)
@@ -106,6 +111,7 @@ fn none_leaving(function: Function, traffic: [Traffic], ran: [Bool], is_rare: [B
   proved require describes(traffic, function) and stays_in_what_ran(traffic)
   proved require ran == traffic.map(block => block.has_run)
   proved require is_rare.size == ran.size and (not is_rare[0] or is_rare == ran)
+  claim result.is_sound(function, traffic) and not adds_jumps(result.layout, function, traffic)
 
   unmoved = Split(function, traffic, kept(function, ran, is_rare))
   if unmoved.cost.taken_jumps <= written_jumps(function, traffic) { return unmoved }
@@ -121,8 +127,8 @@ fn written_jumps(function: Function, traffic: [Traffic]) -> i128 {
 }
 
 // Moves the first few of these stretches, as far as the jumps allow, and finds how many by halving.
-// Trying them one at a time would take quadratic time. Only a layout that has been measured is
-// kept, so a poor guess at a price can't add jumps.
+// Trying them one at a time would take quadratic time. It keeps the smallest hot area that it has
+// measured, so a poor guess at a price can't add jumps or bytes.
 fn move_some(
   function: Function,
   traffic: [Traffic],
@@ -136,17 +142,20 @@ fn move_some(
   proved require is_between(start.is_hot, is_common, start.is_hot) and is_common[0]
   claim result.is_sound(function, traffic) and result.cost.taken_jumps <= max_jumps
   claim is_between(result.is_hot, is_common, start.is_hot)
+  claim result == start or result.cost.hot_bytes < start.cost.hot_bytes
 
+  spec first = start
   was_hot = copy start.is_hot
   var best = start, moved = 0, too_many = movable.size + 1
   while moved + 1 < too_many {
     invariant best.is_sound(function, traffic) and best.cost.taken_jumps <= max_jumps
     invariant is_between(best.is_hot, is_common, was_hot)
+    invariant best == first or best.cost.hot_bytes < first.cost.hot_bytes
 
     count = (moved + too_many) / 2
     tried = Split(function, traffic, without(was_hot, is_common, movable[..count]))
     if tried.cost.taken_jumps <= max_jumps {
-      best = tried
+      if tried.cost.hot_bytes < best.cost.hot_bytes { best = tried }
       moved = count
     } else {
       too_many = count
