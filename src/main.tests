@@ -566,3 +566,32 @@ test "a lone `ret` that's already cold stays so" with scenarios {
     expect laid_out(code, laps, report, "-o out.s --rare 1") == code
   })
 }
+
+test "a profile that lists no function is refused, and the output is left alone" with scenarios {
+  with_tool(() => {
+    for counts in ["", "; no counts//", "/ \t\r/;fn main 1", "\u{feff}"] {
+      expect_refusal(signs, counts, "1:1: this profile lists no function")
+    }
+  })
+}
+
+test "a function that's listed with 0 goes cold" with scenarios {
+  report = """
+    function  taken jumps  after  change  hot bytes  after   change
+    main                0      0       =         12      0  -100.0%
+    (total)             0      0       =         12      0  -100.0%
+    """
+
+  with_tool(() => {
+    expect laid_out(signs, "fn main 0/", report).starts_with("cold/")
+  })
+}
+
+test "a program with no functions may have an empty profile" with scenarios {
+  report = """
+    function  taken jumps  after  change  hot bytes  after  change
+    (total)             0      0       =          0      0       =
+    """
+
+  with_tool(() => { expect laid_out("; nothing/", "", report) == "" })
+}
