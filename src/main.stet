@@ -66,6 +66,13 @@ fn lay_out(program_file: cli.File, profile_file: cli.File, out: cli.File, rare: 
       and profile.parse returned _
   }
 
+  // It never saves by a profile that says nothing of the program's functions, if there are any.
+  claim before io.save_or_print {
+    last parser.parse returned parsed
+      and last profile.parse returned counted
+      and (parsed.functions.is_empty() or counted.any(counts => counts.is_listed))
+  }
+
   // What's written and what's reported come from one rewrite, which keeps the rules for the program
   // and the profile that were read, and the threshold that was given.
   claim rewrite.of.calls.size <= 1

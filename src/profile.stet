@@ -62,6 +62,10 @@ pub fn text_of(program: Program, profiles: [Profile]) -> Text {
 
 // Returns a profile for each of the program's functions, which has no counts if it wasn't listed.
 pub fn parse(text: Str, program: Program) -> List<Profile> fails ParseError {
+  claim if succeeds {
+    program.functions.is_empty() or result.any(profile => profile.is_listed)
+  }
+
   var profiles = without_counts(program, is_listed: false)
   var reader = Reader(text), current: Size? = none, total: Count = 0
   while reader.start_line() is some(word) {
