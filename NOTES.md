@@ -28,6 +28,8 @@ None.
     no other rare block moved, would add jumps.
 12. A rare block leaves the hot area only if its function's hot area is then smaller than with none
     leaving.
+13. A profile that lists none of my program's functions is refused, and changes no file. Only a
+    program with no functions may have an empty profile.
 
 ## Other rules
 - The spec's "size of the busy code" is the bytes of the hot area. Blocks that never ran count for

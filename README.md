@@ -68,6 +68,9 @@ A branch can be listed by its opposite condition, as in `start: bge 97 3`, and `
 whether it jumps or runs on, so the same profile also fits the new program. `left` is refused for a
 block with a branch, a `ret` or a `halt`. Each count needs a space or a tab before it.
 
+A profile that lists no function is refused, unless the program has none. So if a recording fails
+while it's piped into laying out, the output is left alone.
+
 **A listed 0 is believed,** so a way that's listed with 0 can go cold even if sampling only missed
 it. But what isn't listed stays hot if a block that ran leads straight to it:
 - If a block ran and isn't listed, each of its ways out counts as having run, unless the block calls
@@ -220,8 +223,9 @@ src/instruction.stet):
 
 **Proved of files** (src/main.stet): the tool changes files by at most one save. That's to the
 output, after the files that it read have been accepted and the output has been found to be none of
-them. A recording runs nothing until they've all been accepted. It saves only after as many runs as
-there are inputs, with no fault and no failure to print, and it succeeds just if that save does.
+them. Laying out saves only if the profile lists a function, or the program has none. A recording
+runs nothing until its files have all been accepted. It saves only after as many runs as there are
+inputs, with no fault and no failure to print, and it succeeds just if that save does.
 
 **Where the proofs stop.** They're about runs that don't panic, and don't show that a run ends.
 They take the machine to be what src/machine.stet, src/runs.stet and `Function.next` say it is.

@@ -19,7 +19,7 @@ fn hot(code: Str, counts: Str) -> Text {
 test "calls of unlisted functions are followed to any depth, in any order, and round cycles" {
   code = "fn h/h1:/call f/ret/fn f/f1:/call g/ret/fn g/g1:/beq r1, r2, g3/g2:/call h/g3:/ret"
   expect hot(code, each("fn f 1", "fn g 1", "fn h 1")) == "h1 f1 g1 g2 g3"
-  expect hot(code, "") == ""
+  expect hot("{code}/fn other/o1:/ret", "fn other 0") == ""
 }
 
 test "a function that's listed with 0 is believed, and so isn't taken to call others" {

@@ -97,6 +97,11 @@ pub fn parse(text: Str, program: Program) -> List<Profile> fails ParseError {
     reader.end_line()
   }
 
+  // This is all that a recording leaves in a pipe if it fails, so it mustn't mean that nothing ran.
+  if not program.functions.is_empty() and not profiles.any(profile => profile.is_listed) {
+    fail reader.error(0, "this profile lists no function")
+  }
+
   profiles
 }
 

@@ -132,8 +132,9 @@ test "every condition on every pair of registers goes the same way, flipped or n
   }
 }
 
-test "with an empty profile, everything moves out" {
-  expect rewritten("fn f\na:\n  jmp b\nb:\n  ret\n", "").text == "cold\n\nfn f\na:\nb:\n  ret\n\n"
+test "if nothing ran, everything moves out" {
+  expect rewritten("fn f\na:\n  jmp b\nb:\n  ret\n", "fn f 0").text
+    == "cold\n\nfn f\na:\nb:\n  ret\n\n"
 }
 
 test "if the calls were missed, the blocks that the entry has to lead to still stay hot" {

@@ -9,11 +9,11 @@ fn visit(block: BlockId, r1: Int) -> Visit {
 
 // The claims about real calls would say nothing if no visits could meet their condition.
 test "a profile fits the calls that it counts, and no others" {
-  program = parser.parse("fn f\na:\nb:\n  blt r1, r0, a\nc:\n  ret")
+  program = parser.parse("fn f\na:\nb:\n  blt r1, r0, a\nc:\n  ret\nfn other\na:\n  ret")
   straight: List<Visit> = [visit(0, 5), visit(1, 5), visit(2, 5)]
   lap: List<Visit> = [visit(0, -1), visit(1, -1)]
   cases: List<(List<Visit>, Str, Bool)> = [
-    ([], "", true),
+    ([], "fn other 0", true),
     (straight, "fn f 1\nb: blt 0 1", true),
     (lap + straight + straight, "fn f 2\nb: blt 1 2", true),
     (lap + straight + straight, "fn f 1\nb: blt 1 2", false),

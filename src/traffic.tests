@@ -23,7 +23,7 @@ test "counts are passed along jumps, whichever way those point" {
   expect exits("a:/beq r1, r2, d/b:/jmp d/c:/jmp e/d:/jmp c/e:/ret", "fn f 10/a: beq 3 7")
     == [10, 7, 10, 10, 0]
   expect exits("a:/jmp c/b:/c:/ret", "fn f 5") == [5, none, 0]
-  expect exits("a:/jmp c/b:/c:/ret", "") == [none, none, none]
+  expect exits("a:/jmp c/b:/c:/ret/fn other/a:/ret", "fn other 0") == [none, none, none]
 }
 
 test "a loop with no branch is gone round once for each arrival" {

@@ -107,6 +107,12 @@ done
 "$PROGRAM" record "$examples/sum.s" numbers -o /dev/stdout > /dev/null 2> err
 diff printed err
 
+# A recording that fails leaves nothing in a pipe, and laying out refuses that.
+"$PROGRAM" record "$examples/sum.s" missing -o /dev/stdout 2> /dev/null \
+  | expect_exit 1 "$PROGRAM" "$examples/sum.s" /dev/stdin -o newer.s
+expect_text err '/dev/stdin:1:1: this profile lists no function'
+diff new.s newer.s
+
 # An input can be a pipe, and its name is printed as it was given.
 name=$(printf './a "b"\t\377')
 ln -s /dev/stdin "$name"
