@@ -48,6 +48,13 @@ for output in /dev/stdout /dev/fd/1 stdout-link; do
   diff expected err
 done
 
+# At a terminal, which `script` provides, only the program is shown.
+export examples
+script -qec '"$PROGRAM" "$examples/sum.s" "$examples/sum.profile" -o /dev/stdout 2> err' /dev/null \
+  < /dev/null | tr -d '\r' > out
+diff expected err
+diff new.s out
+
 # The same goes with --rare. Here `finish` and `twice` move, and `note` goes with them.
 expect_exit 0 "$PROGRAM" "$examples/sum.s" "$examples/sum.profile" -o rare.s --rare 62
 mv out rare-report
