@@ -111,8 +111,21 @@ for output in /dev/stdout /dev/fd/1 stdout-link out; do
   diff printed err
 done
 
-"$PROGRAM" record "$examples/sum.s" numbers -o /dev/stdout > /dev/null 2> err
-diff printed err
+# Whatever standard output is, each command that's told to write there prints to standard error.
+# Takes the file of what it should print, and its arguments as shell text.
+expect_on_stderr() {
+  for output in /dev/stdout /dev/fd/1; do
+    for destination in '' '> file' '>> file' '| cat' '> /dev/null' '> /dev/zero'; do
+      rm -f err
+      script -qec "\"\$PROGRAM\" $2 -o $output 2> err $destination" /dev/null < /dev/null > out
+      cmp -s "$1" err || { echo "$2 -o $output $destination: wrong standard error"; exit 1; }
+    done
+  done
+}
+
+expect_on_stderr printed 'record "$examples/sum.s" numbers'
+expect_on_stderr expected '"$examples/sum.s" "$examples/sum.profile"'
+expect_on_stderr rare-report '"$examples/sum.s" "$examples/sum.profile" --rare 62'
 
 # A recording that fails leaves nothing in a pipe, and laying out refuses that.
 "$PROGRAM" record "$examples/sum.s" missing -o /dev/stdout 2> /dev/null \
