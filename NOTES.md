@@ -71,6 +71,9 @@ None.
   them. Branches and jumps are written anew, and their comments and all other comments are dropped.
 - Lines end in LF or CR LF. A CR with more text after it on its line is refused, even in a comment.
 - The output can't be one of the inputs.
+- What a command prints goes to standard error if its output is /dev/stdout or /dev/fd/1, whatever
+  standard output is. So it does for any other name of the same file or pipe, but not of a terminal
+  or /dev/null.
 - In the report, `=` means no change, and `new` means a rise from 0. A name of more than 80
   characters is shown whole, but its row isn't lined up with the others.
 - `record` is the command only as the first operand, so a profile or an input can have that name.

@@ -147,9 +147,7 @@ fn record(program_file: cli.File, input_files: [cli.File], out: cli.File, option
   limits = Limits { blocks: options.limit }
   var profiles = profile.without_counts(program, is_listed: true)
   {
-    // Even on a terminal, this keeps the profile apart from what the runs print.
-    to_stderr = out.text() is "/dev/stdout" | "/dev/fd/1" or is_standard_output(out)
-    var transcript = Transcript { to_stderr }
+    var transcript = Transcript { to_stderr: is_standard_output(out) }
     for at, file in input_files {
       summary = interpreter.run(code, entry, inputs[at], limits, edit profiles, number => {
         transcript.add_number(number)
@@ -192,8 +190,10 @@ fn Transcript.flush(edit self) {
   @pending.clear()
 }
 
-// A terminal or /dev/null doesn't count, since nothing reads a program back from those.
+// Its own names always count. Under any other name, a terminal or /dev/null doesn't, since nothing
+// reads a program back from those.
 fn is_standard_output(out: cli.File) -> Bool {
+  if out.text() is "/dev/stdout" | "/dev/fd/1" { return true }
   file = io.stat(out.path()) else return false
 
   // Standard output may have been opened by another user, in a folder that's closed to this one.
