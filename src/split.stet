@@ -27,14 +27,12 @@ pub fn lay_out(function: Function, traffic: [Traffic], ran: [Bool], is_rare: [Bo
 
   // The rare blocks that were cold stay so, unless that by itself would add jumps.
   claim if optimizer.best_layout(function, traffic, kept(function, ran, is_rare)) returns unmoved {
-    adds_jumps(unmoved, function, traffic)
-      or result.hot.all(
-        placed => placed.block < function.hot_count or is_rare.get(placed.block) == false
-      )
+    adds_jumps(unmoved, function, traffic) or result.hot.all(placed => {
+      placed.block < function.hot_count or is_rare.get(placed.block) == false
+    })
   }
 
-  // Rare blocks leave only if that empties the hot area, or makes it smaller than with none
-  // leaving.
+  // Rare blocks leave only if that makes the hot area smaller than with none leaving, or empty.
   claim if none_leaving(function, traffic, ran, is_rare) returns start {
     result == start.layout
       or result.hot.is_empty()
@@ -112,6 +110,9 @@ fn none_leaving(function: Function, traffic: [Traffic], ran: [Bool], is_rare: [B
   proved require ran == traffic.map(block => block.has_run)
   proved require is_rare.size == ran.size and (not is_rare[0] or is_rare == ran)
   claim result.is_sound(function, traffic) and not adds_jumps(result.layout, function, traffic)
+  claim result.layout.cold.all(placed => {
+    placed.block >= function.hot_count or ran.get(placed.block) == false
+  })
 
   unmoved = Split(function, traffic, kept(function, ran, is_rare))
   if unmoved.cost.taken_jumps <= written_jumps(function, traffic) { return unmoved }

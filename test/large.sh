@@ -101,3 +101,19 @@ awk -v n="$n" 'BEGIN {
   print "end: left 9" > "loops.profile"
 }' > loops.s
 check loops $((10 * n + 9)) $((10 * n + 9)) $((12 * n + 8)) $((10 * n + 4)) --rare 1
+
+# Loops whose error paths lead to their exits. No jump is spare, so just the error paths can move.
+n=$((blocks / 4))
+awk -v n="$n" 'BEGIN {
+  print "fn f\nstart:"
+  print "fn f 3" > "errors.profile"
+  for (i = 0; i < n; i++) {
+    print "check" i ":\n  blt r1, r0, error" i "\nlap" i ":\n  bne r1, r0, check" i
+    print "exit" i ":\n  out r1\n  out r2"
+    print "check" i ": blt 2 10\nlap" i ": bne 9 1" > "errors.profile"
+  }
+  print "end:\n  jmp end"
+  print "end: left 9" > "errors.profile"
+  for (i = 0; i < n; i++) print "error" i ":\n  out r1\n  jmp exit" i
+}' > errors.s
+check errors $((13 * n + 9)) $((13 * n + 9)) $((24 * n + 4)) $((16 * n + 4)) --rare 3
