@@ -115,13 +115,13 @@ smaller, they all do. This never brings back a block that's already cold.
 area. It may save fewer. If its rare blocks don't all move, a search moves some, as far as the
 jumps allow. It takes about 3 s for a million blocks, and tries these in turn:
 1. All the rare paths that are written out of line, so that the profiled runs only jumped into them,
-   and jumped out or stopped. So an error path goes cold even where the exit that it leads to can't.
+   and jumped out or stopped. So an error path can go cold where the exit that it leads to can't.
 2. Stretches of rare blocks that run on into one another, beginning with those that look cheapest.
 3. Single blocks, likewise.
 
 **The search may miss a smaller hot area.** It tries only the cheapest few at each step, and takes
 no move back. So it can miss:
-- one long block that's worth more than the short, cheaper ones that it spent the jumps on
+- a long block that's worth more than the out-of-line or cheaper ones that it spent the jumps on
 - a part of a stretch that's several blocks long, or blocks that can only move together
 - a block that looks dearer than one that can't move, but that could move itself
 - a move that would fit only if the hot blocks were in an order that the chains don't give
@@ -197,12 +197,12 @@ a run short, it has to count the block where that happened, and those with calls
 **Proved of rare blocks,** in parts that aren't joined up (src/rarity.stet and src/split.stet):
 - By an exact profile, a block after a listed function's entry is found to be rare just if it was
   entered from 1 to N times.
-- A function's rare blocks all go cold, unless the one layout that the tool tries for that takes
-  more jumps than the function did, or has no smaller a hot area than the one that it tries with
-  none leaving. In that case nothing says that any of them moves.
-- A function gets that layout with none leaving, or else a hot area that's smaller, or empty.
-- A function's rare blocks that were cold stay cold, unless the layout that the tool tries for that,
-  with no other rare block moved, takes more jumps than the function did.
+- A function's rare blocks that were cold stay cold, unless the one layout that the tool tries for
+  that, with no other rare block moved, takes more jumps than the function did.
+- A function gets a layout in which no rare block leaves the hot area, or else a hot area that's
+  smaller than that one's, or empty.
+- Its rare blocks all go cold, unless the one layout that the tool tries for that takes more jumps
+  than the function did, or saves no byte. In that case nothing says that any of them moves.
 
 **Proved of recording,** in parts that aren't joined up (src/interpreter.stet and
 src/instruction.stet):
@@ -236,15 +236,15 @@ Indexes and sums that aren't proved safe are checked at run time.
   the text, that a valid file is accepted, and that any other mistake is refused, at its line.
 - Finding the functions that never return, and the calls that come after a call of one. A mistake
   there could spoil the counts or which blocks are hot, but not what the program does.
-- That a function which ran stays hot when an exact profile leaves it out. The proof covers each
-  step from a hot block to what it calls, but doesn't follow a real run from one function to
-  another.
+- That a function which ran stays hot when an exact profile leaves it out, unless the runs started
+  there. The proof covers each step from a hot block to what it calls, but doesn't follow a real run
+  from one function to another.
 - Putting the functions' parts together into a file, and that this text means what the layouts do.
-- The report's table, with its totals and percentages.
+- The report's table, with its totals and percentages, and which stream it goes to.
 - That the chains save any jumps. They're compared with a plain version, and so are the estimates.
 - With `--rare`, that estimates add to a block's count as they should when the profile isn't exact,
   that the blocks found to be rare are the ones that the tool tries to move, and which of them move
-  when not all can.
+  when not all do. That includes the error paths that are written out of line.
 - That the cold blocks keep their written order.
 - That the output file is written whole or not at all.
 - That a whole recording's counts are exact, and that its text fits the program and has those
