@@ -24,8 +24,8 @@ None.
 9. On any input and limit, the old and new programs write the same numbers, and end the same way
    after the same number of blocks.
 10. A recording that fails changes no file.
-11. With `--rare`, a function's rare blocks that were cold stay cold, unless keeping them there, with
-    no other rare block moved, would add jumps.
+11. With `--rare`, a function's rare blocks that were cold stay cold, unless keeping them there,
+    with no other rare block moved, would add jumps.
 12. A rare block leaves the hot area only if its function's hot area is then smaller than with none
     leaving.
 13. A profile that lists none of my program's functions is refused, and changes no file. Only a
