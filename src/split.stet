@@ -145,13 +145,11 @@ fn move_some(
   claim is_between(result.is_hot, is_common, start.is_hot)
   claim result == start or result.cost.hot_bytes < start.cost.hot_bytes
 
-  spec first = start
   was_hot = copy start.is_hot
   var best = start, moved = 0, too_many = movable.size + 1
   while moved + 1 < too_many {
     invariant best.is_sound(function, traffic) and best.cost.taken_jumps <= max_jumps
     invariant is_between(best.is_hot, is_common, was_hot)
-    invariant best == first or best.cost.hot_bytes < first.cost.hot_bytes
 
     count = (moved + too_many) / 2
     tried = Split(function, traffic, without(was_hot, is_common, movable[..count]))
