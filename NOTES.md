@@ -4,65 +4,49 @@
 None.
 
 ## Rules that must always hold
-1. Whatever my profile says or leaves out, my program does what it did before: whatever is in the
+1. Whatever my profile says or leaves out, my program does what it did before. Whatever is in the
    registers, each block leads to the same block as it used to, and each function starts at the
-   same block.
-2. No function takes more jumps than it did before, going by my profile, even with `--rare`.
+   same block. On any input and limit, the old and new programs write the same numbers, and end the
+   same way after the same number of blocks.
+2. No function takes more jumps than it did before, going by my profile.
 3. No block is lost, doubled or edited, apart from the branch and jump at its end.
 4. Blocks that never ran end up in the cold area, and blocks that ran don't, unless I give `--rare`
    and they're rare. Where my profile has a gap, a listed 0 is believed, but what isn't listed ran
    if a block that ran leads straight to it.
-5. The report's numbers are those of the program that I gave and the one that was written.
-6. If my profile exactly counts every function, every branch, and every block that makes a call and
-   then jumps or runs on, then wherever the runs halted, the report's jumps are the real ones, no
-   function's rise, and the cold area has just the blocks that never ran, apart from rare ones.
-7. A program, profile or input with a mistake in it is refused before anything runs, with the line
-   at fault, and none of my files is damaged.
-8. A recorded profile always fits its program. Laid out by it, however the runs ended, the report's
-   jumps before and after are just those that the old and new programs take on those runs, and the
-   cold area has just the blocks that no run entered, apart from rare ones.
-9. On any input and limit, the old and new programs write the same numbers, and end the same way
-   after the same number of blocks.
-10. A recording that fails changes no file.
-11. With `--rare`, a function's rare blocks that were cold stay cold, unless keeping them there,
-    with no other rare block moved, would add jumps.
-12. A rare block leaves the hot area only if its function's hot area is then smaller than with none
-    leaving.
-13. A profile that lists none of my program's functions is refused, and changes no file. Only a
-    program with no functions may have an empty profile.
+5. The report's numbers are those of the program that I gave and the one that was written. By an
+   exact profile, however the runs ended, its jumps are just those that the two programs take on
+   those runs, no function's rise, and the cold area has just the blocks that no run entered, apart
+   from rare ones. A profile is exact if it truly counts every function, every branch, and every
+   block that makes a call and then jumps or runs on. A recorded profile is always exact, and
+   always fits its program.
+6. A program, profile or input with a mistake in it is refused before anything runs, with the line
+   at fault. So is a profile that lists none of my program's functions, unless the program has none.
+   Neither a refusal nor a recording that fails changes any file.
+7. With `--rare`, a function's rare blocks that were cold stay cold, unless keeping them there,
+   with no other rare block moved, would add jumps.
+8. A rare block leaves the hot area only if its function's hot area is then smaller than with none
+   leaving.
 
 ## Other rules
-- The spec's "size of the busy code" is the bytes of the hot area. Blocks that never ran count for
-  as long as they sit there, since they spread out the ones that did. Added jumps can make it grow.
-- Branch counts don't say whether a function with no branches ran, so a profile also gives each
-  function's calls. The counts of jumps that aren't listed are worked out from the others.
+- The spec's "size of the busy code" is the hot bytes. Blocks that never ran count for as long as
+  they sit in the hot area, since they spread out the ones that did. Added jumps can make it grow.
 - Chains are used only if they take strictly fewer jumps than the written order does once its cold
-  blocks are gone. Otherwise the blocks keep their order, but those that never ran still move to the
-  cold area, since that costs no jump. Chains are built greedily, so needn't be the best order.
+  blocks are gone. Otherwise the hot blocks keep their order. Chains are built greedily, so needn't
+  be the best order.
 - The entry's chain is first. The others follow in the order of the busiest edge that touches each.
-  Only edges between hot blocks count, and blocks that have none come last, in their written order.
+  Hot blocks with no edge to or from a hot block come last, in their written order.
+- The ways out of an unlisted block that ran and isn't a dead end join the chains even with no
+  count, after all the counted edges. In a tie, an edge from a block with no branch is first. Then
+  they go by the order of their blocks, and a branch's failing way is before the other.
 - In each area, functions are written in the order in which the program first names them, which
-  needn't be the order that they had in the cold area. Cold blocks keep their order. A function that
-  never ran moves to the cold area whole, and a block in the cold area that did run comes back,
-  unless it's rare.
-- With `--rare N`, a block that ran is *rare* if it was reached at most N times and left at most N
-  times, by the report's counts and estimates. A function's calls reach its entry.
-- An entry is rare only if every block of its function that ran is. Then the function moves whole.
-- A function has no rare blocks if the profile leaves it out, or leaves out a branch of it that
-  counts as having run. A dead end's unlisted branch is no such gap.
-- A rare block still counts as having run, so an unlisted function that it calls stays hot.
-- All of a function's rare blocks go cold, unless it would then take more jumps than it did before,
-  or its hot area would be no smaller. In that case, the search that README.md describes moves some.
-  Of the layouts that it tries, it keeps the one with the smallest hot area, or the first in a tie.
+  needn't be the order that they had in the cold area.
+- Of the layouts that the search for rare blocks tries, it keeps the one with the smallest hot area,
+  or the first in a tie.
 - `--rare`'s N is from 1 to 2^63 - 1, as `--limit`'s is. `record` refuses `--rare`.
 - A function can return if there's a way from its entry to a `ret` on which every call can. One in
   another file is taken to return. A block that calls a function that can't return is a *dead end*.
   It keeps its branch or jump, but is never left, unless the profile has counts for it.
-- A block ran if a count leads to it or from it. A function's entry ran if any of its blocks did,
-  even if the profile missed the calls or lists them as 0.
-- The ways out of an unlisted block that ran and isn't a dead end join the chains even with no
-  count, after all the counted edges. In a tie, an edge from a block with no branch is first. Then
-  they go by the order of their blocks, and a branch's failing way is before the other.
+- A function's entry ran if any of its blocks did, even if the profile lists its calls as 0.
 - Counts needn't add up, since a profile may be sampled. But one function's counts together can't
   be more than 2^63 - 1.
 - A profile is refused if it names a function, a block or a condition that the program doesn't

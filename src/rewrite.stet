@@ -29,7 +29,7 @@ pub fn of(program: Program, profiles: [Profile], threshold: Threshold?) -> Rewri
   Rewrite { layouts, rows }
 }
 
-// Rules 1 to 6 of NOTES.md, as far as they're about layouts and numbers, and not about text.
+// Rules 1 to 5 of NOTES.md, as far as they're about layouts and numbers, and not about text.
 pub spec fn Rewrite.keeps_the_rules(
   self,
   program: Program,

@@ -59,7 +59,7 @@ pub spec fn gave(visits: [Visit], function: Function, profile: Profile) -> Bool 
     }
 }
 
-// Rule 6 of NOTES.md: it's enough to list every branch, and every block that makes a call and then
+// Rule 5 of NOTES.md: it's enough to list every branch, and every block that makes a call and then
 // jumps or runs on, whichever calls didn't come back.
 pub proof fn full_profile_is_enough(visits: [Visit], function: Function, profile: Profile) {
   require function.is_well_formed(), agrees_with(visits, function, profile)
@@ -79,7 +79,7 @@ pub proof fn full_profile_is_enough(visits: [Visit], function: Function, profile
   claim gave(visits, function, profile)
 }
 
-// Rule 8 of NOTES.md: it's enough to list each block that was entered and doesn't stop, wherever
+// Rule 5 of NOTES.md: it's enough to list each block that was entered and doesn't stop, wherever
 // the calls were cut short.
 pub proof fn recorded_profile_is_enough(visits: [Visit], function: Function, profile: Profile) {
   require agrees_with(visits, function, profile)

@@ -1,4 +1,4 @@
-// The lemmas behind rule 2.
+// The lemmas behind rule 2 of NOTES.md.
 part of optimizer
 
 // A block that loses its neighbor to the cold area never ran on into it, so takes no more jumps.
