@@ -42,6 +42,9 @@ test "an input is never overwritten" with scenarios {
       == CommandResult { exit_code: 2, stderr: "hotpath: the output would overwrite in.s\n" }
     expect run_command("in.s counts -o counts")
       == CommandResult { exit_code: 2, stderr: "hotpath: the output would overwrite counts\n" }
+    expect run_command("in.s counts -o ./counts")
+      == CommandResult { exit_code: 2, stderr: "hotpath: the output would overwrite counts\n" }
+    expect read_file("in.s") == program and read_file("counts") == "fn f 1"
   })
 }
 
@@ -594,4 +597,89 @@ test "a program with no functions may have an empty profile" with scenarios {
     """
 
   with_tool(() => { expect laid_out("; nothing/", "", report) == "" })
+}
+
+test "a block keeps its comments, a cold one that ran comes back, and the program can be printed"
+    with scenarios {
+  code = "; clamp/fn main/start:  ; read one/  in r1  ; may be negative/"
+    + "  bge r1, r0, fine  ; dropped/bad:/  call die/after:/  out r0/  ret//"
+    + "fn die/start:/  halt//cold//fn main/fine:/  out r1/  ret/"
+  written = "fn main/start:  ; read one/  in r1  ; may be negative/  blt r1, r0, bad/"
+    + "fine:/  out r1/  ret/bad:/  call die/  jmp after//"
+    + "fn die/start:/  halt//cold//fn main/after:/  out r0/  ret//"
+  report = """
+    function  taken jumps  after  change  hot bytes  after  change
+    main                9      1  -88.9%         20     24  +20.0%
+    die                 0      0       =          4      4       =
+    (total)             9      1  -88.9%         24     28  +16.7%
+
+    """
+
+  with_tool(() => {
+    write_file("p.s", code.replace("/", "\n"))
+    write_file("p.profile", "fn main 10\n  start: blt 1 9\nfn die 1\n")
+    expect run_command("p.s p.profile -o /dev/stdout")
+      == CommandResult { stdout: written.replace("/", "\n"), stderr: report }
+  })
+}
+
+test "the function where the runs start goes cold if the profile leaves it out" with scenarios {
+  main_function = "fn main/again:/  call step/  bne r1, r0, again/done:/  halt//"
+  step = "fn step/start:/  in r1/  ret//"
+  report = """
+    function  taken jumps  after  change  hot bytes  after   change
+    main                0      0       =         12      0  -100.0%
+    step                0      0       =          8      8        =
+    (total)             0      0       =         20      8   -60.0%
+    """
+
+  with_tool(() => {
+    expect laid_out(main_function + step, "fn step 50/", report) == "{step}cold//{main_function}"
+  })
+}
+
+test "the cheaper of two rare blocks moves, and a second pass leaves it so" with scenarios {
+  loops = "one:/  addi r1, r1, -1/  bne r1, r0, one/between:/  out r1/  in r1/"
+    + "two:/  addi r1, r1, -1/  bne r1, r0, two/"
+  done = "done:/  out r1/  out r2/  ret/"
+  counts = "fn main 4/  start: left 4/  one: bne 90 4/  between: left 4/  two: bne 90 4/"
+  written = "fn main/start:/  in r1/{loops}  jmp done//cold//fn main/{done}/"
+  report = """
+    function  taken jumps  after  change  hot bytes  after  change
+    main              184    184       =         44     32  -27.3%
+    (total)           184    184       =         44     32  -27.3%
+    """
+
+  with_tool(() => {
+    code = "fn main/start:/  in r1/  jmp one/{loops}{done}"
+    expect laid_out(code, counts, report, "-o out.s --rare 4") == written
+    again = run_command("out.s p.profile -o /dev/stdout --rare 4")
+    expect again.exit_code == 0 and again.stdout == written.replace("/", "\n")
+  })
+}
+
+test "a block that would run on out of the hot area is refused" with scenarios {
+  with_tool(() => {
+    write_file("p.s", "fn f\nstart:\n  in r1\n  beq r1, r0, start\n\ncold\n\nfn f\ndone:\n  halt\n")
+    expect run_command("p.s counts -o out.s") == CommandResult {
+      exit_code: 1,
+      stderr: "hotpath: p.s:2:1: `start` can run off the end of `f`\n",
+    }
+
+    expect read_file("out.s") == "old"
+  })
+}
+
+test "a call of a function that the program lacks is a fault, once a run gets to it"
+    with scenarios {
+  code = "fn main/start:/  in r1/  out r1/  bge r1, r0, done/bad:/  call elsewhere/done:/  ret/"
+  with_tool(() => {
+    expect recorded(code, ["5\n", "-5\n"]) == CommandResult {
+      exit_code: 4,
+      stdout: "5\na.in: ret, blocks 2, taken jumps 1\n-5\n",
+      stderr: "hotpath: p.s:7:3: on b.in: the program has no function called `elsewhere`\n",
+    }
+
+    expect read_file("p.profile") is none
+  })
 }
