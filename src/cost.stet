@@ -14,7 +14,7 @@ pub data Cost { taken_jumps: i128, hot_bytes: Int }
 pub fn of(function: Function, traffic: [Traffic], layout: Layout) -> Cost {
   proved require describes(traffic, function) and layout.keeps_branches(function)
   claim result.hot_bytes == layout.hot_bytes(function)
-  claim result.taken_jumps == jumps_in(traffic, layout.hot) + jumps_in(traffic, layout.cold)
+  claim result.taken_jumps == jumps_of(traffic, layout)
 
   // If the traffic is that of some visits, the count is of the jumps that the machine takes in
   // them.
@@ -23,9 +23,7 @@ pub fn of(function: Function, traffic: [Traffic], layout: Layout) -> Cost {
   }
 
   prove every visits: List<Visit> {
-    if tallies(traffic, visits) {
-      jumps_in(traffic, layout.hot) + jumps_in(traffic, layout.cold) == layout.jumps_during(visits)
-    }
+    if tallies(traffic, visits) { jumps_of(traffic, layout) == layout.jumps_during(visits) }
   } by {
     counts_real_jumps(function, traffic, layout, visits)
   }
@@ -42,17 +40,27 @@ pub fn of(function: Function, traffic: [Traffic], layout: Layout) -> Cost {
 
 // Returns how many jumps, and branches whose conditions hold, the profiled runs would take.
 pub fn taken_jumps(traffic: [Traffic], layout: Layout) -> i128 {
-  claim result == jumps_in(traffic, layout.hot) + jumps_in(traffic, layout.cold)
+  claim result == jumps_of(traffic, layout)
 
   taken_in(traffic, layout.hot) + taken_in(traffic, layout.cold)
 }
 
-// The same count for one area, in exact arithmetic.
+// The same count, in exact arithmetic.
+pub spec fn jumps_of(traffic: [Traffic], layout: Layout) -> Int {
+  jumps_in(traffic, layout.hot) + jumps_in(traffic, layout.cold)
+}
+
+// The layout takes more jumps than the function does as it was read.
+pub spec fn adds_jumps(function: Function, traffic: [Traffic], layout: Layout) -> Bool {
+  jumps_of(traffic, layout) > jumps_as_written(function, traffic)
+}
+
+// The count for one area.
 pub spec fn jumps_in(traffic: [Traffic], area: [Placed]) -> Int {
   area.sum(placed => jumps_from(traffic, placed.block, placed.ending))
 }
 
-// The same count for the function as it was read.
+// The count for the function as it was read.
 pub spec fn jumps_as_written(function: Function, traffic: [Traffic]) -> Int {
   range_list(0, function.blocks.size).sum(id => written_from(function, traffic, id))
 }

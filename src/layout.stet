@@ -8,6 +8,14 @@ pub data Placed { block: BlockId, ending: Ending }
 // The function starts at the first hot block, or at the first cold one if none is hot.
 pub data Layout { hot: List<Placed>, cold: List<Placed> }
 
+// Laid out like this, the function does what it did as it was read.
+pub spec fn Layout.does_the_same(self, function: Function) -> Bool {
+  @keeps_successors(function)
+    and @keeps_branches(function)
+    and @has_each_block_once(function)
+    and @starts_at_entry()
+}
+
 pub spec fn Layout.keeps_successors(self, function: Function) -> Bool {
   leads_as_written(@hot, function) and leads_as_written(@cold, function)
 }

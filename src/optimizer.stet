@@ -12,32 +12,24 @@ import ./traffic { Traffic, describes, stays_in_what_ran }
 pub fn best_layout(function: Function, traffic: [Traffic], is_hot: [Bool]) -> Layout {
   proved require describes(traffic, function) and stays_in_what_ran(traffic)
   proved require is_hot.size == traffic.size and (is_hot[0] or not is_hot.has(true))
-  claim result.keeps_successors(function)
-  claim result.keeps_branches(function)
-  claim result.has_each_block_once(function)
-  claim result.starts_at_entry()
+  claim result.does_the_same(function)
   claim result.is_split_by(is_hot)
 
   // Moving out just what never ran adds no jump, and nor does moving the whole function.
   claim if is_hot == traffic.map(block => block.has_run) or not is_hot.has(true) {
-    cost.jumps_in(traffic, result.hot) + cost.jumps_in(traffic, result.cold)
-      <= cost.jumps_as_written(function, traffic)
+    not cost.adds_jumps(function, traffic, result)
   }
 
   hot = blocks_where(is_hot, true)
   cold = blocks_where(is_hot, false)
   in_order = arrange(function, traffic, is_hot, hot, cold)
   prove if is_hot == traffic.map(block => block.has_run) {
-    cost.jumps_in(traffic, in_order.hot) + cost.jumps_in(traffic, in_order.cold)
-      <= cost.jumps_as_written(function, traffic)
+    not cost.adds_jumps(function, traffic, in_order)
   } by {
     moving_out_costs_nothing(function, traffic, is_hot, hot, cold, in_order)
   }
 
-  prove if not is_hot.has(true) {
-    cost.jumps_in(traffic, in_order.hot) + cost.jumps_in(traffic, in_order.cold)
-      <= cost.jumps_as_written(function, traffic)
-  } by {
+  prove if not is_hot.has(true) { not cost.adds_jumps(function, traffic, in_order) } by {
     moving_whole_costs_nothing(function, traffic, is_hot, hot, cold, in_order)
   }
 
@@ -61,10 +53,7 @@ fn arrange(
   proved require describes(traffic, function)
   proved require is_hot.size == traffic.size and (is_hot[0] or not is_hot.has(true))
   proved require is_area(hot, is_hot, true) and is_area(cold, is_hot, false)
-  claim result.keeps_successors(function)
-  claim result.keeps_branches(function)
-  claim result.has_each_block_once(function)
-  claim result.starts_at_entry()
+  claim result.does_the_same(function)
   claim result.is_split_by(is_hot)
   claim is_placed(result.hot, traffic, hot) and is_placed(result.cold, traffic, cold)
 

@@ -44,19 +44,11 @@ pub spec fn Rewrite.keeps_the_rules(
     and every position, function in program.functions {
       profile = profiles[position]
       chosen = @layouts[position]
-      does_the_same(function, chosen)
+      chosen.does_the_same(function)
         and follows_the_profile(function, profile, threshold, chosen, @rows[position])
         and matches_real_calls(function, profile, threshold, chosen, @rows[position])
         and survives_gaps(function, profile, threshold, chosen)
     }
-}
-
-spec fn does_the_same(function: Function, chosen: Layout) -> Bool {
-  opaque
-  chosen.keeps_successors(function)
-    and chosen.keeps_branches(function)
-    and chosen.has_each_block_once(function)
-    and chosen.starts_at_entry()
 }
 
 // For any counts and any gaps, the hot area has just the blocks that count as having run, apart
@@ -123,8 +115,7 @@ spec fn follows_the_profile(
           counts.map(block => block.has_run),
         )
         and row.before.taken_jumps == cost.jumps_as_written(function, counts)
-        and row.after.taken_jumps
-          == cost.jumps_in(counts, chosen.hot) + cost.jumps_in(counts, chosen.cold)
+        and row.after.taken_jumps == cost.jumps_of(counts, chosen)
     }
 }
 
@@ -191,7 +182,7 @@ fn lay_out(
   proved require not profile.is_listed or coverage.has_none_extra(ran, function, profile)
   claim is_split_fairly(function, profile, threshold, result.0, ran)
   claim survives_gaps(function, profile, threshold, result.0)
-  claim does_the_same(function, result.0)
+  claim result.0.does_the_same(function)
   claim follows_the_profile(function, profile, threshold, result.0, result.1)
   claim matches_real_calls(function, profile, threshold, result.0, result.1)
 

@@ -21,13 +21,13 @@ pub fn lay_out(function: Function, traffic: [Traffic], ran: [Bool], is_rare: [Bo
   claim if none_leaving(function, traffic, ran, is_rare) returns start
       and optimizer.best_layout(function, traffic, common(ran, is_rare)) returns moved {
     result.hot.all(placed => is_rare.get(placed.block) == false)
-      or adds_jumps(moved, function, traffic)
+      or cost.adds_jumps(function, traffic, moved)
       or moved.hot_bytes(function) >= start.layout.hot_bytes(function)
   }
 
   // The rare blocks that were cold stay so, unless that by itself would add jumps.
   claim if optimizer.best_layout(function, traffic, kept(function, ran, is_rare)) returns unmoved {
-    adds_jumps(unmoved, function, traffic) or result.hot.all(placed => {
+    cost.adds_jumps(function, traffic, unmoved) or result.hot.all(placed => {
       placed.block < function.hot_count or is_rare.get(placed.block) == false
     })
   }
@@ -85,14 +85,10 @@ fn Split.new(function: Function, traffic: [Traffic], is_hot: [Bool]) -> Split {
 // The layout does what the function did, and has just those hot blocks and that cost.
 spec fn Split.is_sound(self, function: Function, traffic: [Traffic]) -> Bool {
   @is_hot.size == traffic.size
-    and @layout.keeps_successors(function)
-    and @layout.keeps_branches(function)
-    and @layout.has_each_block_once(function)
-    and @layout.starts_at_entry()
+    and @layout.does_the_same(function)
     and @layout.is_split_by(@is_hot)
     and @cost.hot_bytes == @layout.hot_bytes(function)
-    and @cost.taken_jumps
-      == cost.jumps_in(traffic, @layout.hot) + cost.jumps_in(traffic, @layout.cold)
+    and @cost.taken_jumps == cost.jumps_of(traffic, @layout)
 }
 
 // Each common block is hot, and no other is unless it was.
@@ -109,7 +105,7 @@ fn none_leaving(function: Function, traffic: [Traffic], ran: [Bool], is_rare: [B
   proved require describes(traffic, function) and stays_in_what_ran(traffic)
   proved require ran == traffic.map(block => block.has_run)
   proved require is_rare.size == ran.size and (not is_rare[0] or is_rare == ran)
-  claim result.is_sound(function, traffic) and not adds_jumps(result.layout, function, traffic)
+  claim result.is_sound(function, traffic) and not cost.adds_jumps(function, traffic, result.layout)
   claim result.layout.cold.all(placed => {
     placed.block >= function.hot_count or ran.get(placed.block) == false
   })
@@ -206,18 +202,10 @@ pub spec fn is_acceptable(
   traffic: [Traffic],
   is_rare: [Bool],
 ) -> Bool {
-  chosen.keeps_successors(function)
-    and chosen.keeps_branches(function)
-    and chosen.has_each_block_once(function)
-    and chosen.starts_at_entry()
+  chosen.does_the_same(function)
     and chosen.hot.all(placed => traffic.get(placed.block)?.has_run == true)
     and chosen.cold.all(placed => {
       traffic.get(placed.block)?.has_run == false or is_rare.get(placed.block) == true
     })
-    and not adds_jumps(chosen, function, traffic)
-}
-
-spec fn adds_jumps(chosen: Layout, function: Function, traffic: [Traffic]) -> Bool {
-  cost.jumps_in(traffic, chosen.hot) + cost.jumps_in(traffic, chosen.cold)
-    > cost.jumps_as_written(function, traffic)
+    and not cost.adds_jumps(function, traffic, chosen)
 }

@@ -3,8 +3,7 @@ part of cost
 
 pub proof fn written_layout_costs(function: Function, traffic: [Traffic], written: Layout) {
   require written.is_as_written(function)
-  claim jumps_in(traffic, written.hot) + jumps_in(traffic, written.cold)
-    == jumps_as_written(function, traffic)
+  claim jumps_of(traffic, written) == jumps_as_written(function, traffic)
 
   all = written.hot + written.cold
   placed_costs = all.map(placed => jumps_from(traffic, placed.block, placed.ending))
@@ -20,8 +19,7 @@ proof fn counts_real_jumps(
   visits: [Visit],
 ) {
   require describes(traffic, function), layout.keeps_branches(function), tallies(traffic, visits)
-  claim jumps_in(traffic, layout.hot) + jumps_in(traffic, layout.cold)
-    == layout.jumps_during(visits)
+  claim jumps_of(traffic, layout) == layout.jumps_during(visits)
 
   prove every placed in layout.hot + layout.cold {
     jumps_from(traffic, placed.block, placed.ending) == placed.jumps_during(visits)

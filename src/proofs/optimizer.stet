@@ -15,8 +15,7 @@ proof fn moving_out_costs_nothing(
   require is_area(hot, ran, true), is_area(cold, ran, false)
   require is_in_order(hot, ran, true), is_in_order(cold, ran, false)
   require is_placed(moved.hot, traffic, hot), is_placed(moved.cold, traffic, cold)
-  claim cost.jumps_in(traffic, moved.hot) + cost.jumps_in(traffic, moved.cold)
-    <= cost.jumps_as_written(function, traffic)
+  claim not cost.adds_jumps(function, traffic, moved)
 
   prove every placed in moved.hot {
     cost.jumps_from(traffic, placed.block, placed.ending)
@@ -50,8 +49,7 @@ proof fn moving_whole_costs_nothing(
   require describes(traffic, function), is_hot.size == traffic.size, not is_hot.has(true)
   require is_area(hot, is_hot, true), is_area(cold, is_hot, false), is_in_order(cold, is_hot, false)
   require is_placed(moved.hot, traffic, hot), is_placed(moved.cold, traffic, cold)
-  claim cost.jumps_in(traffic, moved.hot) + cost.jumps_in(traffic, moved.cold)
-    <= cost.jumps_as_written(function, traffic)
+  claim not cost.adds_jumps(function, traffic, moved)
 
   prove moved.hot.is_empty()
   prove every placed in moved.cold {
