@@ -16,7 +16,7 @@ fn unlisted(block: Traffic) -> Traffic { Traffic { ..block, takes_every_way: tru
 
 fn ranks_of_all(blocks: [Traffic]) -> List<Size> { ranks(blocks, List.filled(blocks.size, true)) }
 
-test "the common arm of an if-else runs straight through" {
+test "the busier arm of an if-else runs straight through" {
   expect ranks_of_all([fork(2, 90, 1, 10), go(3, 10), go(3, 90), stop]) == [0, 3, 1, 2]
 }
 
@@ -28,7 +28,7 @@ test "nothing goes in front of the entry" {
   expect ranks_of_all([fork(2, 1, 1, 99), go(0, 99), stop]) == [0, 1, 2]
 }
 
-test "the rarest chain is last" {
+test "the quietest chain is last" {
   blocks = [fork(1, 1, 2, 99), go(4, 1), fork(3, 9, 4, 90), go(4, 9), stop]
   expect ranks_of_all(blocks) == [0, 4, 1, 3, 2]
 }

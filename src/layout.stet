@@ -69,10 +69,10 @@ pub spec fn Layout.hot_bytes(self, function: Function) -> Int {
   })
 }
 
-// The blocks that are marked as having run are in the hot area, and the others are in the cold one.
-pub spec fn Layout.is_split_by(self, ran: [Bool]) -> Bool {
-  @hot.all(placed => ran.get(placed.block) == true)
-    and @cold.all(placed => ran.get(placed.block) == false)
+// The blocks that `is_hot` marks are in the hot area, and the others are in the cold one.
+pub spec fn Layout.is_split_by(self, is_hot: [Bool]) -> Bool {
+  @hot.all(placed => is_hot.get(placed.block) == true)
+    and @cold.all(placed => is_hot.get(placed.block) == false)
 }
 
 // Each block is in the area and the place that it was read in, and has the ending that it had.

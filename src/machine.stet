@@ -154,19 +154,19 @@ pub fn Exit.ending(self, next: BlockId?, usually_holds: Bool) -> Ending {
     :stop => :stop
     :go(target) => if next == target { :fall } else { :jump(target) }
     :fork(comparison, if_held, if_not) => {
-      (to_common, common, rare) = if usually_holds {
+      (to_busier, busier, quieter) = if usually_holds {
         (comparison, if_held, if_not)
       } else {
         (comparison.flipped(), if_not, if_held)
       }
 
-      if next == common {
-        :branch(to_common.flipped(), rare)
-      } else if next == rare {
-        :branch(to_common, common)
+      if next == busier {
+        :branch(to_busier.flipped(), quieter)
+      } else if next == quieter {
+        :branch(to_busier, busier)
       } else {
-        // Either way takes one jump, but only the rare way has to run both instructions.
-        :branch_and_jump(to_common, common, rare)
+        // Either way takes one jump, but only the quieter way has to run both instructions.
+        :branch_and_jump(to_busier, busier, quieter)
       }
     }
   }

@@ -11,12 +11,12 @@ test "a branch runs on into whichever of its blocks is next" (usually_holds: Boo
   expect Exit.fork(less, 4, 5).ending(4, usually_holds) == :branch(not_less, 5)
 }
 
-test "when neither block is next, the common way is the branch" {
+test "when neither block is next, the busier way is the branch" {
   expect Exit.fork(less, 4, 5).ending(6, true) == :branch_and_jump(less, 4, 5)
   expect Exit.fork(less, 4, 5).ending(none, false) == :branch_and_jump(not_less, 5, 4)
 }
 
-test "when both ways lead to the next block, the rare way is the branch" {
+test "when both ways lead to the next block, the quieter way is the branch" {
   expect Exit.fork(less, 4, 4).ending(4, true) == :branch(not_less, 4)
   expect Exit.fork(less, 4, 4).ending(4, false) == :branch(less, 4)
 }

@@ -1,4 +1,4 @@
-// Chooses a function's new layout.
+// Orders a function's blocks and chooses their endings, once it's known which of them are hot.
 part proofs/optimizer
 
 import ./chains
@@ -8,8 +8,9 @@ import ./machine { BlockId, Ending }
 import ./program { Function }
 import ./traffic { Traffic, describes, stays_in_what_ran }
 
-// Puts the blocks that `is_hot` marks in the hot area, and the others in the cold one.
-pub fn best_layout(function: Function, traffic: [Traffic], is_hot: [Bool]) -> Layout {
+// Puts the blocks that `is_hot` marks in the hot area, and the others in the cold one. The hot ones
+// are chained if that saves jumps, but another order might save more.
+pub fn layout_for(function: Function, traffic: [Traffic], is_hot: [Bool]) -> Layout {
   proved require describes(traffic, function) and stays_in_what_ran(traffic)
   proved require is_hot.size == traffic.size and (is_hot[0] or not is_hot.has(true))
   claim result.does_the_same(function)

@@ -13,7 +13,7 @@ import ./traffic { Traffic }
 // Both lists have an item for each of the program's functions.
 pub data Rewrite { layouts: List<Layout>, rows: List<Row> }
 
-// With a threshold, rare blocks go to the cold area too, where that can be done.
+// With a threshold, rare blocks can go to the cold area too. src/split.stet says when they do.
 pub fn of(program: Program, profiles: [Profile], threshold: Threshold?) -> Rewrite {
   require profiles.size == program.functions.size
   claim result.keeps_the_rules(program, profiles, threshold)
@@ -21,7 +21,7 @@ pub fn of(program: Program, profiles: [Profile], threshold: Threshold?) -> Rewri
   ran = coverage.of(program, profiles)
   var layouts = List<Layout>(), rows = List<Row>()
   for position, function in program.functions {
-    (chosen, row) = lay_out(function, profiles[position], ran[position], threshold)
+    (chosen, row) = of_function(function, profiles[position], ran[position], threshold)
     layouts.push(chosen)
     rows.push(row)
   }
@@ -172,7 +172,8 @@ spec fn survives_gaps(
   }
 }
 
-fn lay_out(
+// Returns one function's new layout, and its row in the report.
+fn of_function(
   function: Function,
   profile: Profile,
   ran: [Bool],
@@ -187,7 +188,7 @@ fn lay_out(
   claim matches_real_calls(function, profile, threshold, result.0, result.1)
 
   counts = traffic.of(function, profile, ran)
-  chosen = split.lay_out(function, counts, ran, rarity.of(function, profile, ran, threshold))
+  chosen = split.choose(function, counts, ran, rarity.of(function, profile, ran, threshold))
   written = layout.as_written(function)
   proof cost.written_layout_costs(function, counts, written)
   prove every visits: List<Visit> {

@@ -9,7 +9,7 @@ import ./traffic { Traffic, describes, stays_in_what_ran }
 
 // Lays out the function with the blocks that never ran in the cold area, and the rare ones too,
 // as far as that makes the hot area smaller, with no more jumps than the function takes as written.
-pub fn lay_out(function: Function, traffic: [Traffic], ran: [Bool], is_rare: [Bool]) -> Layout {
+pub fn choose(function: Function, traffic: [Traffic], ran: [Bool], is_rare: [Bool]) -> Layout {
   proved require describes(traffic, function) and stays_in_what_ran(traffic)
   proved require ran == traffic.map(block => block.has_run)
   proved require is_rare.size == ran.size and (not is_rare[0] or is_rare == ran)
@@ -19,14 +19,14 @@ pub fn lay_out(function: Function, traffic: [Traffic], ran: [Bool], is_rare: [Bo
 
   // A rare block stays hot only if moving all of them would add jumps, or save no byte.
   claim if none_leaving(function, traffic, ran, is_rare) returns start
-      and optimizer.best_layout(function, traffic, common(ran, is_rare)) returns moved {
+      and optimizer.layout_for(function, traffic, common(ran, is_rare)) returns moved {
     result.hot.all(placed => is_rare.get(placed.block) == false)
       or cost.adds_jumps(function, traffic, moved)
       or moved.hot_bytes(function) >= start.layout.hot_bytes(function)
   }
 
   // The rare blocks that were cold stay so, unless that by itself would add jumps.
-  claim if optimizer.best_layout(function, traffic, kept(function, ran, is_rare)) returns unmoved {
+  claim if optimizer.layout_for(function, traffic, kept(function, ran, is_rare)) returns unmoved {
     cost.adds_jumps(function, traffic, unmoved) or result.hot.all(placed => {
       placed.block < function.hot_count or is_rare.get(placed.block) == false
     })
@@ -39,11 +39,11 @@ pub fn lay_out(function: Function, traffic: [Traffic], ran: [Bool], is_rare: [Bo
       or result.hot_bytes(function) < start.layout.hot_bytes(function)
   }
 
-  if not is_rare.has(true) { return optimizer.best_layout(function, traffic, ran) }
+  if not is_rare.has(true) { return optimizer.layout_for(function, traffic, ran) }
   is_common = common(ran, is_rare)
 
   // A function that moves whole keeps its order, which costs no jump.
-  if is_rare[0] { return optimizer.best_layout(function, traffic, is_common) }
+  if is_rare[0] { return optimizer.layout_for(function, traffic, is_common) }
 
   max_jumps = written_jumps(function, traffic)
   var best = none_leaving(function, traffic, ran, is_rare)
@@ -74,11 +74,10 @@ data Split { is_hot: List<Bool>, layout: Layout, cost: Cost }
 fn Split.new(function: Function, traffic: [Traffic], is_hot: [Bool]) -> Split {
   proved require describes(traffic, function) and stays_in_what_ran(traffic)
   proved require is_hot.size == traffic.size and (is_hot[0] or not is_hot.has(true))
-  claim result.is_hot == is_hot
-    and result.layout == optimizer.best_layout(function, traffic, is_hot)
+  claim result.is_hot == is_hot and result.layout == optimizer.layout_for(function, traffic, is_hot)
   claim result.is_sound(function, traffic)
 
-  chosen = optimizer.best_layout(function, traffic, is_hot)
+  chosen = optimizer.layout_for(function, traffic, is_hot)
   Split { is_hot, cost: cost.of(function, traffic, chosen), layout: chosen }
 }
 
