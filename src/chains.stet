@@ -35,13 +35,15 @@ pub fn ranks(traffic: [Traffic], is_hot: [Bool]) -> List<Size> {
 fn busiest_first(traffic: [Traffic]) -> List<Edge> {
   var edges = List<Edge>()
   for source, block in traffic {
-    if block.exit is :go(target) { edges.push(Edge { source, target, count: block.exits }) }
+    if block.exit is :go(target) {
+      edges.push(Edge { source, target, count: block.exits.total })
+    }
   }
 
   for source, block in traffic {
     if block.exit is :fork(_, if_held, if_not) {
-      edges.push(Edge { source, target: if_not, count: block.exits - block.held })
-      edges.push(Edge { source, target: if_held, count: block.held })
+      edges.push(Edge { source, target: if_not, count: block.exits.failed() })
+      edges.push(Edge { source, target: if_held, count: block.exits.held })
     }
   }
 

@@ -1,15 +1,20 @@
 import random
 import ./machine { Comparison }
+import ./profile { Exits }
 
 const equal = Comparison { condition: :beq, left: 0, right: 1 }
-const stop = Traffic { exit: :stop, has_run: true, exits: 0, held: 0 }
+const stop = Traffic { exit: :stop, has_run: true, exits: Exits { total: 0, held: 0 } }
 
 fn go(target: BlockId, count: Count) -> Traffic {
-  Traffic { exit: :go(target), has_run: true, exits: count, held: 0 }
+  Traffic { exit: :go(target), has_run: true, exits: Exits { total: count, held: 0 } }
 }
 
 fn fork(if_held: BlockId, held: Count, if_not: BlockId, failed: Count) -> Traffic {
-  Traffic { exit: :fork(equal, if_held, if_not), has_run: true, exits: held + failed, held }
+  Traffic {
+    exit: :fork(equal, if_held, if_not),
+    has_run: true,
+    exits: Exits { total: held + failed, held },
+  }
 }
 
 fn unlisted(block: Traffic) -> Traffic { Traffic { ..block, takes_every_way: true } }
@@ -60,10 +65,10 @@ fn plain_order(blocks: [Traffic], is_hot: [Bool]) -> List<Int> {
   for id, block in blocks {
     match block.exit {
       :stop => {}
-      :go(target) => edges.push((block.exits, 0, id, target))
+      :go(target) => edges.push((block.exits.total, 0, id, target))
       :fork(_, if_held, if_not) => {
-        edges.push((block.exits - block.held, 1, id, if_not))
-        edges.push((block.held, 1, id, if_held))
+        edges.push((block.exits.total - block.exits.held, 1, id, if_not))
+        edges.push((block.exits.held, 1, id, if_held))
       }
     }
   }

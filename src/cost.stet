@@ -82,10 +82,10 @@ fn taken_in(traffic: [Traffic], area: [Placed]) -> i128 {
 fn taken_by(block: Traffic, ending: Ending) -> Count {
   match ending {
     :stop | :fall => 0
-    :jump(_) | :branch_and_jump(_, _, _) => block.exits
+    :jump(_) | :branch_and_jump(_, _, _) => block.exits.total
     :branch(comparison, _) => {
       is_as_written = block.exit is :fork(written, _, _) and written == comparison
-      if is_as_written { block.held } else { block.exits - block.held }
+      if is_as_written { block.exits.held } else { block.exits.failed() }
     }
   }
 }

@@ -114,7 +114,7 @@ fn place(function: Function, traffic: [Traffic], order: [BlockId]) -> List<Place
 }
 
 fn best_ending(block: Traffic, next: BlockId?) -> Ending {
-  block.exit.ending(next, usually_holds: block.held >= block.exits - block.held)
+  block.exit.ending(next, usually_holds: block.exits.held >= block.exits.failed())
 }
 
 spec fn is_placed(area: [Placed], traffic: [Traffic], order: [BlockId]) -> Bool {

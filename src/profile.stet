@@ -10,6 +10,9 @@ pub type Count = Int where it >= 0
 // the condition of its branch, as the program has it, held. It's 0 if the block has no branch.
 pub data Exits { total: Count, held: Count } where held <= total
 
+// Returns how many of those times no branch's condition held.
+pub fn Exits.failed(self) -> Count { @total - @held }
+
 // One function's counts. `exits` has an item for each block, which is none if it wasn't listed.
 // The sum of all the counts fits in a Count, and so does any count that's worked out from them.
 pub data Profile { is_listed: Bool, calls: Count, exits: List<Exits?> }
@@ -50,7 +53,7 @@ pub fn text_of(program: Program, profiles: [Profile]) -> Text {
       exits = listed else continue
       text.add("  {function.blocks[id].label}: ")
       if function.exit(id) is :fork(comparison, _, _) {
-        text.add("{comparison.condition.name} {exits.held} {exits.total - exits.held}\n")
+        text.add("{comparison.condition.name} {exits.held} {exits.failed()}\n")
       } else {
         text.add("left {exits.total}\n")
       }

@@ -94,10 +94,10 @@ fn price_of(
 fn runs_on(block: Traffic, next: BlockId?) -> Count {
   match block.exit {
     :stop => 0
-    :go(target) => if next == target { block.exits } else { 0 }
+    :go(target) => if next == target { block.exits.total } else { 0 }
     :fork(_, if_held, if_not) => max(
-      if next == if_held { block.held } else { 0 },
-      if next == if_not { block.exits - block.held } else { 0 },
+      if next == if_held { block.exits.held } else { 0 },
+      if next == if_not { block.exits.failed() } else { 0 },
     )
   }
 }

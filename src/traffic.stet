@@ -9,16 +9,14 @@ import ./profile { Count, Exits, Profile }
 import ./program { Function }
 import ./runs { Visit, endings_of, gave, times_held, visits_to }
 
-// `exits` is how often control went from this block to another, or to itself. `held` is how many of
-// those times its branch's condition, as it was written, held. A block can have run and have no
-// exits, if it stops, if it's a dead end or if the profile has a gap.
+// `exit` is where a block leads, and `exits` is how often it went there. A block can have run and
+// have no exits, if it stops, if it's a dead end or if the profile has a gap.
 pub data Traffic {
   exit: Exit,
   has_run: Bool,
-  exits: Count,
-  held: Count,
+  exits: Exits,
   takes_every_way: Bool = false,  // It ran and is open, so even a way out with no count was used.
-} where held <= exits
+}
 
 // Each item has the exit of the block at its position, and no block has run unless the entry has.
 pub spec fn describes(traffic: [Traffic], function: Function) -> Bool {
@@ -31,9 +29,9 @@ pub spec fn describes(traffic: [Traffic], function: Function) -> Bool {
 pub spec fn has_listed_counts(traffic: [Traffic], profile: Profile) -> Bool {
   traffic.size == profile.exits.size and every id, block in traffic {
     if profile.exits[id] is some(listed) {
-      block.exits == listed.total and block.held == listed.held
+      block.exits == listed
     } else {
-      block.exits == 0 or block.exit is :go(_)
+      block.exits.total == 0 or block.exit is :go(_)
     }
   }
 }
@@ -41,11 +39,11 @@ pub spec fn has_listed_counts(traffic: [Traffic], profile: Profile) -> Bool {
 // Nothing is counted on the way out of a block that never ran, or on the way into one.
 pub spec fn stays_in_what_ran(traffic: [Traffic]) -> Bool {
   every block in traffic {
-    (block.has_run or block.exits == 0) and match block.exit {
+    (block.has_run or block.exits.total == 0) and match block.exit {
       :stop => true
-      :go(target) => block.exits == 0 or has_run(traffic, target)
-      :fork(_, if_held, if_not) => (block.held == 0 or has_run(traffic, if_held))
-        and (block.held == block.exits or has_run(traffic, if_not))
+      :go(target) => block.exits.total == 0 or has_run(traffic, target)
+      :fork(_, if_held, if_not) => (block.exits.held == 0 or has_run(traffic, if_held))
+        and (block.exits.held == block.exits.total or has_run(traffic, if_not))
     }
   }
 }
@@ -57,9 +55,9 @@ spec fn has_run(traffic: [Traffic], id: BlockId) -> Bool {
 // Each block's counts are those of these visits.
 pub spec fn tallies(traffic: [Traffic], visits: [Visit]) -> Bool {
   every id, block in traffic {
-    (block.exit is :stop or block.exits == endings_of(visits, id))
+    (block.exit is :stop or block.exits.total == endings_of(visits, id))
       and if block.exit is :fork(comparison, _, _) {
-        block.held == times_held(visits, id, comparison)
+        block.exits.held == times_held(visits, id, comparison)
       }
   }
 }
@@ -84,14 +82,10 @@ pub fn of(function: Function, profile: Profile, ran: [Bool]) -> List<Traffic> {
   arrivals = count_arrivals(function, profile)
   List.filled_by(function.blocks.size, id => {
     exit = function.exit(id)
-    (exits, held) = match (exit, profile.exits[id]) {
-      (_, some(listed)) => (listed.total, listed.held)
-      (:go(_), none) if not function.blocks[id].is_dead_end => (arrivals[id], 0)
-      else => (0, 0)
-    }
-
+    estimate = if exit is :go(_) and not function.blocks[id].is_dead_end { arrivals[id] } else { 0 }
+    exits = profile.exits[id] else Exits { total: estimate, held: 0 }
     takes_every_way = ran[id] and profile.is_open(function, id)
-    Traffic { exit, has_run: ran[id], exits, held, takes_every_way }
+    Traffic { exit, has_run: ran[id], exits, takes_every_way }
   })
 }
 
@@ -152,7 +146,7 @@ pub fn count_arrivals(function: Function, profile: Profile) -> List<Count> {
         :go(target) => arrivals[target] += exits.total
         :fork(_, if_held, if_not) => {
           arrivals[if_held] += exits.held
-          arrivals[if_not] += exits.total - exits.held
+          arrivals[if_not] += exits.failed()
         }
       }
     }

@@ -16,7 +16,7 @@ fn traffic_in(program: Program, counts: Str) -> List<List<Traffic>> {
 fn exits(code: Str, counts: Str) -> List<Int?> {
   text = "fn f/{code}".replace("/", "\n")
   traffic_in(parser.parse(text), counts.replace("/", "\n"))[0]
-    .map(block => if block.has_run { Int(block.exits) } else { none })
+    .map(block => if block.has_run { Int(block.exits.total) } else { none })
 }
 
 test "counts are passed along jumps, whichever way those point" {
@@ -83,7 +83,7 @@ test "the counts are those of a real run" (seed: u32) {
       label = function.blocks[id].label
       visits = sample.run.visited.count(place => place.0 == function.name and place.1 == label)
       expect block.has_run == (visits > 0)
-      expect block.exits == (sample.run.exits.get(("{function.name}", "{label}")) else 0)
+      expect block.exits.total == (sample.run.exits.get(("{function.name}", "{label}")) else 0)
     }
   }
 }
@@ -128,7 +128,7 @@ test "any counts at all give the traffic that a plain version does" (seed: u32) 
     found = traffic_in(program, counts)
     ran = plain.what_ran(text, counts)
     for position, function in program.functions {
-      expect found[position].map(block => Int(block.exits))
+      expect found[position].map(block => Int(block.exits.total))
         == plain_exits(function, counted[position])
       expect found[position].map(block => block.has_run)
         == function.blocks.map(block => ran.has(("{function.name}", "{block.label}")))
