@@ -4,7 +4,7 @@ import ./layout { Layout }
 import ./machine { BlockId }
 import ./optimizer
 import ./program { Function }
-import ./stretches
+import ./stretches { Move }
 import ./traffic { Traffic, describes, stays_in_what_ran }
 
 // Lays out the function with the blocks that never ran in the cold area, and the rare ones too,
@@ -53,18 +53,16 @@ pub fn choose(function: Function, traffic: [Traffic], ran: [Bool], is_rare: [Boo
   }
 
   // What's out of line goes first, before the chains can join it to a block that has to stay.
-  aside = stretches.out_of_line(function, traffic, is_rare)
-  if not aside.is_empty() {
-    best = move_some(function, traffic, is_common, max_jumps, best, [aside])
-  }
+  aside = stretches.out_of_line(traffic, is_rare, function)
+  best = move_some(function, traffic, is_common, max_jumps, best, aside)
 
   // Moving every stretch is moving all, which has been tried.
-  var whole = stretches.cheapest_first(traffic, best.hot_order(), is_common)
+  var whole = stretches.whole(traffic, is_rare, best.hot_order())
   _ = whole.pop()
   best = move_some(function, traffic, is_common, max_jumps, best, whole)
 
   spare_jumps = max_jumps - best.cost.taken_jumps
-  alone = stretches.affordable_alone(traffic, best.hot_order(), is_common, spare_jumps)
+  alone = stretches.single_blocks(traffic, is_rare, best.hot_order(), max_price: spare_jumps)
   move_some(function, traffic, is_common, max_jumps, best, alone).layout
 }
 
@@ -131,7 +129,7 @@ fn move_some(
   is_common: [Bool],
   max_jumps: i128,
   take start: Split,
-  movable: [List<BlockId>],
+  movable: [Move],
 ) -> Split {
   proved require describes(traffic, function) and stays_in_what_ran(traffic)
   proved require start.is_sound(function, traffic) and start.cost.taken_jumps <= max_jumps
@@ -180,14 +178,14 @@ fn kept(function: Function, ran: [Bool], is_rare: [Bool]) -> List<Bool> {
 }
 
 // Returns which blocks are hot once these stretches have moved. None can move a common block.
-fn without(was_hot: [Bool], is_common: [Bool], moved: [List<BlockId>]) -> List<Bool> {
+fn without(was_hot: [Bool], is_common: [Bool], moved: [Move]) -> List<Bool> {
   proved require is_common.size == was_hot.size
   claim result.size == was_hot.size
   claim every id, is_hot in result { is_hot == was_hot[id] or is_hot == is_common[id] }
 
   var is_hot = copy was_hot
-  for stretch in moved {
-    for id in stretch { is_hot[id] = is_common[id] }
+  for move in moved {
+    for id in move.blocks { is_hot[id] = is_common[id] }
   }
 
   is_hot
