@@ -188,7 +188,7 @@ fn of_function(
   claim matches_real_calls(function, profile, threshold, result.0, result.1)
 
   counts = traffic.of(function, profile, ran)
-  chosen = split.choose(function, counts, ran, rarity.of(function, profile, ran, threshold))
+  chosen = split.choose(function, counts, rarity.of(function, profile, ran, threshold))
   written = layout.as_written(function)
   proof cost.written_layout_costs(function, counts, written)
   prove every visits: List<Visit> {
