@@ -1,10 +1,11 @@
 import cli
 import io
-import scan
 import system
 import unix { Stderr }
+import ./failure { Failure }
 import ./input
-import ./interpreter { BlockLimit, Code, Limits }
+import ./interpreter { Code, Limits }
+import ./options { Options, RecordOptions }
 import ./parser
 import ./printer
 import ./profile
@@ -12,39 +13,6 @@ import ./rarity { Threshold }
 import ./report
 import ./rewrite
 import ./source
-
-// Reorders each function's blocks so that its common paths run straight through, and prints a
-// comparison of the program before and after.
-data Options {
-  program: cli.File?,
-  profile: cli.File?,
-  out: cli.File,     // where to write the new program, or the profile that's recorded
-  rare: Threshold?,  // when laying out, also move blocks that ran N times or fewer
-  command: Command?,
-}
-
-Options is cli.Cli {
-  program as "PROGRAM",
-  profile as "PROFILE",
-  out as "-o --out",
-  rare as "--rare N",
-  command as "COMMAND"
-}
-
-type Command =
-  | record(program: cli.File, inputs: Inputs, RecordOptions)  // run a program to make a profile
-
-type Inputs = List<cli.File> where it.size > 0
-
-data RecordOptions {
-  entry: Text = "main",             // the function that each run starts at
-  limit: BlockLimit = 100_000_000,  // end a run when it enters its Nth block
-}
-
-RecordOptions is cli.Cli { entry as "--entry NAME", limit as "--limit N" }
-
-// The ways that a command can fail. Each one holds the message for the user.
-type Failure = bad_input(Text) | bad_argument(Text) | write_failed(Text) | fault(Text)
 
 // Nothing but each command's one save changes a file.
 claim never uses files except [files.read, io.save_or_print]
@@ -97,8 +65,8 @@ fn lay_out(program_file: cli.File, profile_file: cli.File, out: cli.File, rare: 
 
   program_text = read_input(program_file, out)
   profile_text = read_input(profile_file, out)
-  program = parser.parse(program_text) catch e { fail mistake(program_file, e) }
-  profiles = profile.parse(profile_text, program) catch e { fail mistake(profile_file, e) }
+  program = parser.parse(program_text) catch e { fail Failure.mistake(program_file, e) }
+  profiles = profile.parse(profile_text, program) catch e { fail Failure.mistake(profile_file, e) }
   rewritten = rewrite.of(program, profiles, rare)
   {
     shares_stdout = is_standard_output(out)
@@ -108,7 +76,7 @@ fn lay_out(program_file: cli.File, profile_file: cli.File, out: cli.File, rare: 
 
     print(report.text(rewritten.rows), to_stderr: shares_stdout)
   } catch io.Error(e) {
-    fail Failure.write_failed("{e}")
+    fail Failure.unwritable(e)
   }
 }
 
@@ -136,13 +104,12 @@ fn record(program_file: cli.File, input_files: [cli.File], out: cli.File, option
 
   program_text = read_input(program_file, out)
   input_texts = input_files.map(file => read_input(file, out))
-  program = parser.parse(program_text) catch e { fail mistake(program_file, e) }
+  program = parser.parse(program_text) catch e { fail Failure.mistake(program_file, e) }
   inputs = List.filled_by(input_files.size, at => {
-    input.parse(input_texts[at]) catch e { fail mistake(input_files[at], e) }
+    input.parse(input_texts[at]) catch e { fail Failure.mistake(input_files[at], e) }
   })
 
-  entry = program.names.get(options.entry)
-    else fail Failure.bad_argument("{program_file.text()} has no function called `{options.entry}`")
+  entry = program.names.get(options.entry) else fail Failure.no_entry(program_file, options.entry)
   code = Code(program)
   limits = Limits { blocks: options.limit }
   var profiles = profile.without_counts(program, is_listed: true)
@@ -153,8 +120,8 @@ fn record(program_file: cli.File, input_files: [cli.File], out: cli.File, option
         transcript.add_number(number)
       }) catch interpreter.Fault(fault) {
         transcript.flush()
-        error = source.Reader(program_text).error(fault.at, "on {file.text()}: {fault.cause}")
-        fail Failure.fault(located(program_file, error))
+        error = source.Reader(program_text).error(fault.at, fault.cause)
+        fail Failure.fault(program_file, file, error)
       }
 
       transcript.end_run(file, summary)
@@ -162,7 +129,7 @@ fn record(program_file: cli.File, input_files: [cli.File], out: cli.File, option
 
     io.save_or_print(out.path(), add => add(profile.text_of(program, profiles)))
   } catch io.Error(e) {
-    fail Failure.write_failed("{e}")
+    fail Failure.unwritable(e)
   }
 }
 
@@ -205,31 +172,18 @@ fn print(text: [u8], to_stderr: Bool) {
   if not to_stderr {
     io.with_stdout(add => add(text))
   } else if Stderr.write(text) is :failed(_) {
-    fail Failure.write_failed("the report couldn't be written")
+    fail Failure.stderr_unwritable
   }
-}
-
-fn mistake(file: cli.File, error: scan.ParseError) -> Failure { :bad_input(located(file, error)) }
-
-fn located(file: cli.File, error: scan.ParseError) -> Text {
-  "{file.text()}:{error.line}:{error.column}: {error.message}"
 }
 
 fn read_input(file: cli.File, out: cli.File) -> Text {
-  text = io.read_text(file.path()) catch e { fail Failure.bad_argument("{e}") }
+  text = io.read_text(file.path()) catch e { fail Failure.unreadable(e) }
 
   // The input has just been read, so if this fails, it's the output that can't be reached.
-  is_output = io.is_same_file(file.path(), out.path()) catch e { fail Failure.write_failed("{e}") }
-  if is_output {
-    fail Failure.bad_argument("the output would overwrite {file.text()}")
-  }
+  is_output = io.is_same_file(file.path(), out.path()) catch e { fail Failure.unwritable(e) }
+  if is_output { fail Failure.would_overwrite(file) }
 
   text
-}
-
-// Prints the message on standard error, with any control characters escaped, and returns the code.
-fn report_error(exit_code: u8, message: Str) -> u8 {
-  io.report(exit_code, "hotpath: {system.unquoted_line(message)}")
 }
 
 fn obey(options: Options) {
@@ -239,24 +193,18 @@ fn obey(options: Options) {
   claim if options.rare is not none { record never called }
 
   match (options.command, options.program, options.profile) {
-    (some(:record(_, _, _)), _, _) if options.rare is not none =>
-      fail Failure.bad_argument("--rare can't be used with `record` (see --help)")
+    (some(:record(_, _, _)), _, _) if options.rare is not none => fail Failure.rare_with_record
     (some(:record(program, inputs, chosen)), _, _) => record(program, inputs, options.out, chosen)
     (none, some(program), some(profile)) => lay_out(program, profile, options.out, options.rare)
-    else =>
-      fail Failure.bad_argument("too few arguments for PROGRAM PROFILE: expected 2 (see --help)")
+    else => fail Failure.too_few_operands
   }
 }
 
 fn main() -> u8 {
   options = cli.read<Options>("hotpath") catch e { return cli.report(e) }
-  obey(options) catch failure {
-    return match failure {
-      :bad_input(message) => report_error(1, message)
-      :bad_argument(message) => report_error(2, message)
-      :write_failed(message) => report_error(3, message)
-      :fault(message) => report_error(4, message)
-    }
+  obey(options) catch e {
+    // Any control characters in the message are escaped.
+    return io.report(e.exit_code(), "hotpath: {system.unquoted_line(e.message())}")
   }
 
   0
