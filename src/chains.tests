@@ -1,21 +1,5 @@
 import random
-import ./machine { Comparison }
-import ./profile { Exits }
-
-const equal = Comparison { condition: :beq, left: 0, right: 1 }
-const stop = Traffic { exit: :stop, has_run: true, exits: Exits { total: 0, held: 0 } }
-
-fn go(target: BlockId, count: Count) -> Traffic {
-  Traffic { exit: :go(target), has_run: true, exits: Exits { total: count, held: 0 } }
-}
-
-fn fork(if_held: BlockId, held: Count, if_not: BlockId, failed: Count) -> Traffic {
-  Traffic {
-    exit: :fork(equal, if_held, if_not),
-    has_run: true,
-    exits: Exits { total: held + failed, held },
-  }
-}
+import ./shorthand { fork, go, stop }
 
 fn unlisted(block: Traffic) -> Traffic { Traffic { ..block, takes_every_way: true } }
 

@@ -1,11 +1,12 @@
 import ./parser
 import ./profile as profiles
+import ./shorthand { with_breaks }
 
-// Returns the labels of the blocks that ran. A `/` stands for a line break.
+// Returns the labels of the blocks that ran.
 fn that_ran(code: Str, counts: Str) -> Text {
-  text = code.replace("/", "\n")
+  text = with_breaks(code)
   program = parser.parse(text)
-  ran = of(program, profiles.parse(counts.replace("/", "\n"), program))
+  ran = of(program, profiles.parse(with_breaks(counts), program))
   var labels = List<Str>()
   for position, function in program.functions {
     for id, block in function.blocks {

@@ -2,10 +2,11 @@ import ./emulator
 import ./parser
 import ./plain
 import ./samples
+import ./shorthand { with_breaks }
 
-// Returns the labels of the dead ends. A `/` stands for a line break.
+// Returns the labels of the dead ends.
 fn dead_ends(lines: Str) -> List<Text> {
-  text = lines.replace("/", "\n")
+  text = with_breaks(lines)
   program = parser.parse(text)
   var labels = List<Text>()
   for function in program.functions {

@@ -2,10 +2,11 @@ import random
 import ./emulator
 import ./profile
 import ./samples
+import ./shorthand { with_breaks }
 
-// Returns what a run writes and how it ends. In the program, a `/` stands for a line break.
+// Returns what a run writes and how it ends.
 fn outcome(lines: Str, input: [Int] = [], limits: Limits = Limits { blocks: 100 }) -> Text {
-  text = lines.replace("/", "\n")
+  text = with_breaks(lines)
   program = parser.parse(text)
   var written = "", profiles = profile.without_counts(program, is_listed: true)
   summary = run(

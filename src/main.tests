@@ -1,5 +1,6 @@
 // These tests run the real main on a simulated machine.
 import server/scenarios { CommandResult, check_all_or_nothing, read_file, run_command, write_file }
+import ./shorthand { with_breaks, with_slashes }
 
 const program = "fn f\na:\n  ret\n\n"
 const comparison = """
@@ -75,18 +76,17 @@ test "a file whose lines end in a lone CR is refused, and isn't taken for one co
   })
 }
 
-// Runs the tool, expects this report, and returns the new program. In the inputs and the result, a
-// `/` stands for a line break.
+// Runs the tool, expects this report, and returns the new program.
 fn laid_out(code: Str, counts: Str, report: Str, options: Str = "-o out.s") -> Text {
-  write_file("p.s", code.replace("/", "\n"))
-  write_file("p.profile", counts.replace("/", "\n"))
+  write_file("p.s", with_breaks(code))
+  write_file("p.profile", with_breaks(counts))
   expect run_command("p.s p.profile {options}") == CommandResult { stdout: "{report}\n" }
-  (read_file("out.s") else panic("it was written")).replace("\n", "/")
+  with_slashes(read_file("out.s") else panic("it was written"))
 }
 
 fn expect_refusal(code: Str, counts: Str, message: Str) {
-  write_file("p.s", code.replace("/", "\n"))
-  write_file("p.profile", counts.replace("/", "\n"))
+  write_file("p.s", with_breaks(code))
+  write_file("p.profile", with_breaks(counts))
   expect run_command("p.s p.profile -o out.s")
     == CommandResult { exit_code: 1, stderr: "hotpath: p.profile:{message}\n" }
   expect read_file("out.s") == "old"
@@ -203,10 +203,9 @@ test "a count that has no space before it is refused" with scenarios {
   })
 }
 
-// Runs `record p.s` on the inputs, which it names a.in, b.in and c.in. In the program, a `/` stands
-// for a line break.
+// Runs `record p.s` on the inputs, which it names a.in, b.in and c.in.
 fn recorded(code: Str, inputs: [Str], options: Str = "-o p.profile") -> CommandResult {
-  write_file("p.s", code.replace("/", "\n"))
+  write_file("p.s", with_breaks(code))
   names = ["a.in", "b.in", "c.in"][..inputs.size]
   for at, numbers in inputs { write_file(names[at], numbers) }
   run_command("record p.s {names.join(" ")} {options}")
@@ -616,10 +615,10 @@ test "a block keeps its comments, a cold one that ran comes back, and the progra
     """
 
   with_tool(() => {
-    write_file("p.s", code.replace("/", "\n"))
+    write_file("p.s", with_breaks(code))
     write_file("p.profile", "fn main 10\n  start: blt 1 9\nfn die 1\n")
     expect run_command("p.s p.profile -o /dev/stdout")
-      == CommandResult { stdout: written.replace("/", "\n"), stderr: report }
+      == CommandResult { stdout: with_breaks(written), stderr: report }
   })
 }
 
@@ -654,7 +653,7 @@ test "the cheaper of two rare blocks moves, and a second pass leaves it so" with
     code = "fn main/start:/  in r1/  jmp one/{loops}{done}"
     expect laid_out(code, counts, report, "-o out.s --rare 4") == written
     again = run_command("out.s p.profile -o /dev/stdout --rare 4")
-    expect again.exit_code == 0 and again.stdout == written.replace("/", "\n")
+    expect again.exit_code == 0 and again.stdout == with_breaks(written)
   })
 }
 

@@ -1,6 +1,7 @@
 import random
 import ./emulator
 import ./samples
+import ./shorthand { with_breaks }
 
 const sample = """
   ; Every kind of ending.
@@ -81,9 +82,9 @@ test "a byte-order mark is ignored" {
   expect parse("\u{feff}fn f\na:\n  ret").functions[0].blocks[0].text == "a:\n  ret"
 }
 
-// Returns the line and the message with which a program is refused. A `/` stands for a line break.
+// Returns the line and the message with which a program is refused.
 fn refusal(lines: Str) -> Text {
-  _ = parse(lines.replace("/", "\n")) catch e { return "{e.line}: {e.message}" }
+  _ = parse(with_breaks(lines)) catch e { return "{e.line}: {e.message}" }
   "accepted"
 }
 

@@ -1,6 +1,7 @@
 import random
 import ./parser
 import ./samples
+import ./shorthand { with_breaks }
 
 const code = """
   fn f
@@ -38,9 +39,9 @@ test "counts for the opposite condition are swapped" {
     == Exits { total: 100, held: 10 }
 }
 
-// Returns the line and the message with which a profile is refused. A `/` stands for a line break.
+// Returns the line and the message with which a profile is refused.
 fn refusal(lines: Str) -> Text {
-  _ = parse(lines.replace("/", "\n"), parser.parse(code)) catch e { return "{e.line}: {e.message}" }
+  _ = parse(with_breaks(lines), parser.parse(code)) catch e { return "{e.line}: {e.message}" }
 
   "accepted"
 }

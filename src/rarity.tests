@@ -3,6 +3,7 @@ import ./parser
 import ./plain
 import ./profile as profiles
 import ./samples
+import ./shorthand { with_breaks }
 
 // Returns the function and the label of each rare block.
 fn rare_in(text: Str, counts: Str, threshold: Threshold?) -> List<(Text, Text)> {
@@ -19,11 +20,9 @@ fn rare_in(text: Str, counts: Str, threshold: Threshold?) -> List<(Text, Text)> 
   places
 }
 
-// Returns the labels of the rare blocks. A `/` stands for a line break.
+// Returns the labels of the rare blocks.
 fn rare(code: Str, counts: Str, threshold: Threshold?) -> Text {
-  rare_in(code.replace("/", "\n"), counts.replace("/", "\n"), threshold)
-    .map(place => place.1)
-    .join(" ")
+  rare_in(with_breaks(code), with_breaks(counts), threshold).map(place => place.1).join(" ")
 }
 
 const skip = "fn f/a:/beq r1, r2, d/b:/c:/jmp d/never:/d:/ret"

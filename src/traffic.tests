@@ -4,6 +4,7 @@ import ./plain
 import ./profile as profiles
 import ./program { Program }
 import ./samples
+import ./shorthand { with_breaks }
 
 // Returns the traffic of each of the program's functions.
 fn traffic_in(program: Program, counts: Str) -> List<List<Traffic>> {
@@ -12,10 +13,10 @@ fn traffic_in(program: Program, counts: Str) -> List<List<Traffic>> {
   List.filled_by(counted.size, at => of(program.functions[at], counted[at], ran[at]))
 }
 
-// Returns the exits of each block of one function, or none if it never ran. A `/` is a line break.
+// Returns the exits of each block of one function, or none if it never ran.
 fn exits(code: Str, counts: Str) -> List<Int?> {
-  text = "fn f/{code}".replace("/", "\n")
-  traffic_in(parser.parse(text), counts.replace("/", "\n"))[0]
+  text = with_breaks("fn f/{code}")
+  traffic_in(parser.parse(text), with_breaks(counts))[0]
     .map(block => if block.has_run { Int(block.exits.total) } else { none })
 }
 
@@ -70,7 +71,7 @@ test "both ways of an unlisted branch ran, to any depth, and that adds to no cou
 
 test "only a block that ran, isn't listed and isn't a dead end offers every way to the chains" {
   code = "fn f/a:/beq r1, r2, d/b:/c:/call die/jmp e/d:/jmp f/e:/jmp a/f:/ret/fn die/a:/halt"
-  blocks = traffic_in(parser.parse(code.replace("/", "\n")), "fn f 1\nd: left 0")[0]
+  blocks = traffic_in(parser.parse(with_breaks(code)), "fn f 1\nd: left 0")[0]
   expect blocks.map(block => block.takes_every_way) == [true, true, false, false, false, false]
 }
 
