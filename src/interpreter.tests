@@ -1,26 +1,22 @@
 import random
 import ./emulator
+import ./pipeline
 import ./profile
 import ./samples
 import ./shorthand { with_breaks }
 
-// Returns what a run writes and how it ends.
+// Returns the index of the line that has the fault. The first line's is 0.
+fn line_of(fault: Fault, text: Str) -> Size { text[..fault.at].count("\n") }
+
+// Returns what a run of `f` writes and how it ends.
 fn outcome(lines: Str, input: [Int] = [], limits: Limits = Limits { blocks: 100 }) -> Text {
   text = with_breaks(lines)
-  program = parser.parse(text)
-  var written = "", profiles = profile.without_counts(program, is_listed: true)
-  summary = run(
-    Code(program),
-    0,
-    input,
-    limits,
-    edit profiles,
-    number => written.add("{number} "),
-  ) catch fault {
-    return "{written}line {text[..fault.at].count("\n") + 1}: {fault.cause}"
+  ran = pipeline.run(text, "f", input, limits)
+  written = ran.output.map(number => "{number} ").join("")
+  match ran.end {
+    :finished(summary) => "{written}{summary.end.name} {summary.blocks} {summary.taken_jumps}"
+    :faulted(fault) => "{written}line {line_of(fault, text) + 1}: {fault.cause}"
   }
-
-  "{written}{summary.end.name} {summary.blocks} {summary.taken_jumps}"
 }
 
 test "`in` gives 0 after the last number, and calls share the registers, even r0" {
@@ -72,9 +68,7 @@ test "just so many addresses can be stored to, even with 0, and loads don't coun
 test "any program writes and ends as it does in the emulator, within any limits" (seed: u32) {
   var rng = random.new(seed)
   text = samples.any_program(edit rng)
-  program = parser.parse(text)
-  code = Code(program)
-  for entry, function in program.functions {
+  for function in parser.parse(text).functions {
     input = samples.random_input(edit rng).first_items(rng.below(100))
     limits = Limits {
       blocks: samples.random_limit(edit rng),
@@ -88,34 +82,23 @@ test "any program writes and ends as it does in the emulator, within any limits"
       max_addresses: limits.addresses,
     })
 
-    var output = List<Int>(), profiles = profile.without_counts(program, is_listed: true)
-    summary = run(
-      code,
-      entry,
-      input,
-      limits,
-      edit profiles,
-      number => output.push(number),
-    ) catch fault {
-      expect expected.end == :fault(text[..fault.at].count("\n")) and output == expected.output
-      continue
+    ran = pipeline.run(text, function.name, input, limits)
+    expect ran.output == expected.output
+    match ran.end {
+      :faulted(fault) => { expect expected.end == :fault(line_of(fault, text)) }
+      :finished(summary) => {
+        expect summary.end.name == "{expected.end}"
+        expect summary.blocks == expected.visited.size
+        expect summary.taken_jumps == expected.taken_jumps.values().sum()
+      }
     }
-
-    expect summary.end.name == "{expected.end}" and output == expected.output
-    expect summary.blocks == expected.visited.size
-    expect summary.taken_jumps == expected.taken_jumps.values().sum()
   }
 }
 
 test "the counts of several runs make the profile that the emulator's do" (seed: u32) {
   given = samples.batch(seed)
   program = parser.parse(given.text)
-  var profiles = profile.without_counts(program, is_listed: true)
-  for input in given.inputs {
-    limits = Limits { blocks: given.limit }
-    _ = run(Code(program), program.names[given.entry], input, limits, edit profiles, _ => {})
-  }
-
+  profiles = pipeline.counts_of(program, given)
   text = profile.text_of(program, profiles)
   expect text == emulator.recorded_profile(given.text, given.runs_of(given.text))
   expect profile.parse(text, program) == profiles

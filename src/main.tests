@@ -204,7 +204,7 @@ test "a count that has no space before it is refused" with scenarios {
 }
 
 // Runs `record p.s` on the inputs, which it names a.in, b.in and c.in.
-fn recorded(code: Str, inputs: [Str], options: Str = "-o p.profile") -> CommandResult {
+fn run_record(code: Str, inputs: [Str], options: Str = "-o p.profile") -> CommandResult {
   write_file("p.s", with_breaks(code))
   names = ["a.in", "b.in", "c.in"][..inputs.size]
   for at, numbers in inputs { write_file(names[at], numbers) }
@@ -225,7 +225,7 @@ test "a recorded profile lays out a program that then takes the jumps that the r
     """
 
   with_tool(() => {
-    expect recorded(sum, ["1 2 3 16 ; one multiple of 16\n5\n", "7\t9\r\n0 11\r\n"])
+    expect run_record(sum, ["1 2 3 16 ; one multiple of 16\n5\n", "7\t9\r\n0 11\r\n"])
       == CommandResult {
         stdout: "43\na.in: halt, blocks 25, taken jumps 19\n16\nb.in: halt, blocks 11, taken jumps 8\n",
       }
@@ -254,7 +254,7 @@ test "a profile has every function and each block that was entered, and can be p
     """
 
   with_tool(() => {
-    expect recorded(code, ["4 -1\n", ""], "--limit 12 -o /dev/stdout") == CommandResult {
+    expect run_record(code, ["4 -1\n", ""], "--limit 12 -o /dev/stdout") == CommandResult {
       stdout: counts,
       stderr: "a.in: halt, blocks 8, taken jumps 2\nb.in: limit, blocks 12, taken jumps 4\n",
     }
@@ -264,7 +264,7 @@ test "a profile has every function and each block that was entered, and can be p
 test "an empty block that's entered at the limit is listed, but not as having been left"
     with scenarios {
   with_tool(() => {
-    expect recorded("fn main/a:/b:/c:/  halt/", [""], "--limit 2 -o p.profile")
+    expect run_record("fn main/a:/b:/c:/  halt/", [""], "--limit 2 -o p.profile")
       == CommandResult { stdout: "a.in: limit, blocks 2, taken jumps 0\n" }
     expect read_file("p.profile") == "fn main 1\n  a: left 1\n  b: left 0\n"
   })
@@ -277,7 +277,7 @@ test "each run starts afresh at the entry" with scenarios {
   printed = "0\n0\n-3\n-1\n-5\na.in: ret, blocks 1, taken jumps 0\n"
     + "0\n0\n-9223372036854775808\n0\n9223372036854775807\nb.in: ret, blocks 1, taken jumps 0\n"
   with_tool(() => {
-    expect recorded(code, ["-7 2\n", "-9223372036854775808 -1\n"], "--entry calc -o p.profile")
+    expect run_record(code, ["-7 2\n", "-9223372036854775808 -1\n"], "--entry calc -o p.profile")
       == CommandResult { stdout: printed }
     expect read_file("p.profile") == "fn calc 2\n"
   })
@@ -290,7 +290,7 @@ test "a fault ends the recording, after all that came before it is printed" with
   message = "hotpath: p.s:6:3: on b.in: division by 0\n"
   with_tool(() => {
     for out in ["p.profile", "counts"] {
-      expect recorded(divide, ["9 2\n", "8\n", "6 3\n"], "-o {out}")
+      expect run_record(divide, ["9 2\n", "8\n", "6 3\n"], "-o {out}")
         == CommandResult { exit_code: 4, stdout: printed, stderr: message }
     }
 
@@ -304,7 +304,7 @@ test "endless recursion is a fault" with scenarios {
   code =
     "fn main/start:/  li r1, 5/  out r1/  call again/  halt//fn again/start:/  call again/  ret/"
   with_tool(() => {
-    expect recorded(code, [""]) == CommandResult {
+    expect run_record(code, [""]) == CommandResult {
       exit_code: 4,
       stdout: "5\n",
       stderr: "hotpath: p.s:10:3: on a.in: 1,000,000 calls are already waiting to return\n",
@@ -317,9 +317,9 @@ test "endless recursion is a fault" with scenarios {
 test "a mistake in any file is refused before anything runs" with scenarios {
   message = "expected a space, a tab or the end of the line after this number"
   with_tool(() => {
-    expect recorded(divide, ["9 2\n", "6 3\n4-2\n"])
+    expect run_record(divide, ["9 2\n", "6 3\n4-2\n"])
       == CommandResult { exit_code: 1, stderr: "hotpath: b.in:2:1: {message}\n" }
-    expect recorded("{divide}b:/  nop/", ["9 2\n"]) == CommandResult {
+    expect run_record("{divide}b:/  nop/", ["9 2\n"]) == CommandResult {
       exit_code: 1,
       stderr: "hotpath: p.s:10:3: there's no instruction called `nop`\n",
     }
@@ -341,7 +341,7 @@ test "a wrong command line is refused before anything runs" with scenarios {
 
   with_tool(() => {
     for (options, message) in cases {
-      expect recorded(divide, ["9 2", "6 3"], options)
+      expect run_record(divide, ["9 2", "6 3"], options)
         == CommandResult { exit_code: 2, stderr: "hotpath: {message}\n" }
       expect read_file("counts") == "fn f 1" and read_file("b.in") == "6 3"
     }
@@ -673,7 +673,7 @@ test "a call of a function that the program lacks is a fault, once a run gets to
     with scenarios {
   code = "fn main/start:/  in r1/  out r1/  bge r1, r0, done/bad:/  call elsewhere/done:/  ret/"
   with_tool(() => {
-    expect recorded(code, ["5\n", "-5\n"]) == CommandResult {
+    expect run_record(code, ["5\n", "-5\n"]) == CommandResult {
       exit_code: 4,
       stdout: "5\na.in: ret, blocks 2, taken jumps 1\n-5\n",
       stderr: "hotpath: p.s:7:3: on b.in: the program has no function called `elsewhere`\n",

@@ -1,22 +1,10 @@
 // These tests judge the text that's written by running it in the emulator.
 import random
 import ./emulator
-import ./interpreter { Code, Limits }
-import ./parser
+import ./interpreter { Limits }
+import ./pipeline { profile_of, rewritten }
 import ./plain
-import ./printer
-import ./profile as profiles
 import ./samples { max_blocks, random_input, sample }
-
-data Rewritten { text: Text, costs: List<(Text, cost.Cost, cost.Cost)> }
-
-fn rewritten(text: Str, counts: Str, threshold: Threshold? = none) -> Rewritten {
-  program = parser.parse(text)
-  rewrite = of(program, profiles.parse(counts, program), threshold)
-  var out = ""
-  printer.print(program, rewrite.layouts, piece => out.add(piece))
-  Rewritten { text: out, costs: rewrite.rows.map(row => ("{row.name}", row.before, row.after)) }
-}
 
 fn real_cost(text: Str, input: [Int], function: Str) -> cost.Cost {
   hot_instructions = emulator.lines_of(text).count(line => {
@@ -30,10 +18,10 @@ fn real_cost(text: Str, input: [Int], function: Str) -> cost.Cost {
 test "the report's numbers are those of real runs" (seed: u32) {
   given = sample(seed)
   written = rewritten(given.text, given.profile)
-  expect written.costs.size == 5
-  for (function, before, after) in written.costs {
-    expect before == real_cost(given.text, given.input, function)
-    expect after == real_cost(written.text, given.input, function)
+  expect written.rows.size == 5
+  for row in written.rows {
+    expect row.before == real_cost(given.text, given.input, row.function)
+    expect row.after == real_cost(written.text, given.input, row.function)
   }
 }
 
@@ -105,8 +93,8 @@ test "the same profile fits the new program, and gives the same costs" (seed: u3
   given = sample(seed)
   first = rewritten(given.text, given.profile)
   second = rewritten(first.text, given.profile)
-  expect second.costs.map(costs => (costs.0, costs.1)).sorted_by(costs => costs.0[..])
-    == first.costs.map(costs => (costs.0, costs.2)).sorted_by(costs => costs.0[..])
+  expect second.rows.sorted_by(row => row.function[..]).map(row => (row.function, row.before))
+    == first.rows.sorted_by(row => row.function[..]).map(row => (row.function, row.after))
 }
 
 test "a block that never ran moves out, and the branch around it is flipped" {
@@ -170,11 +158,11 @@ test "any counts at all give a program that does the same, with no more jumps" (
   counts = samples.random_counts(edit rng, given.text)
   first = rewritten(given.text, counts)
   expect emulator.run(first.text, given.input, max_blocks).visited == given.run.visited
-  for (function, before, _) in rewritten(first.text, counts).costs {
-    expect first.costs.any(costs => costs.0 == function and costs.2 == before)
+  for again in rewritten(first.text, counts).rows {
+    expect first.rows.any(row => row.function == again.function and row.after == again.before)
   }
 
-  expect first.costs.all(costs => costs.2.taken_jumps <= costs.1.taken_jumps)
+  expect first.rows.all(row => row.after.taken_jumps <= row.before.taken_jumps)
 }
 
 test "the jump after a call that never returns isn't counted, so no real jump is added for it" {
@@ -184,9 +172,9 @@ test "the jump after a call that never returns isn't counted, so no real jump is
   written = rewritten(code, "fn main 100\na: beq 40 60\nfn die 60")
   real_jumps = 40 * real_cost(written.text, [0], "main").taken_jumps
     + 60 * real_cost(written.text, [1], "main").taken_jumps
-  (_, before, after) = written.costs[0]
+  row = written.rows[0]
   expect real_jumps <= 40
-  expect before.taken_jumps == 40 and after.taken_jumps == real_jumps
+  expect row.before.taken_jumps == 40 and row.after.taken_jumps == real_jumps
 }
 
 test "a block that's only reached past a call that never returns moves out" {
@@ -194,36 +182,17 @@ test "a block that's only reached past a call that never returns moves out" {
   expect rewritten(code, "fn main 1\nfn die 1").text.ends_with("cold\n\nfn main\nb:\nret\n\n")
 }
 
-// Returns the profile that the tool records for the batch.
-fn recorded(given: samples.Batch) -> Text {
-  program = parser.parse(given.text)
-  var counts = profiles.without_counts(program, is_listed: true)
-  for input in given.inputs {
-    limits = Limits { blocks: given.limit }
-    _ = interpreter.run(
-      Code(program),
-      program.names[given.entry],
-      input,
-      limits,
-      edit counts,
-      _ => {},
-    )
-  }
-
-  profiles.text_of(program, counts)
-}
-
 test "however the runs ended, a recorded profile gives their real jumps and their cold blocks" (
   seed: u32,
 ) {
   given = samples.batch(seed)
-  written = rewritten(given.text, recorded(given))
+  written = rewritten(given.text, profile_of(given))
   old_runs = given.runs_of(given.text)
   new_runs = given.runs_of(written.text)
-  expect written.costs.size == 5
-  for (function, before, after) in written.costs {
-    expect before.taken_jumps == old_runs.sum(run => run.taken_jumps.get(function) else 0)
-    expect after.taken_jumps == new_runs.sum(run => run.taken_jumps.get(function) else 0)
+  expect written.rows.size == 5
+  for row in written.rows {
+    expect row.before.taken_jumps == old_runs.sum(run => run.taken_jumps.get(row.function) else 0)
+    expect row.after.taken_jumps == new_runs.sum(run => run.taken_jumps.get(row.function) else 0)
   }
 
   for line in emulator.lines_of(written.text) {
@@ -231,31 +200,25 @@ test "however the runs ended, a recorded profile gives their real jumps and thei
   }
 }
 
-// Returns the numbers that the tool's own run writes, and how it ends.
-fn outcome(text: Str, entry: Str, input: [Int], limits: Limits) -> (List<Int>, Text) {
-  program = parser.parse(text)
-  var output = List<Int>(), counts = profiles.without_counts(program, is_listed: true)
-  summary = interpreter.run(
-    Code(program),
-    program.names[entry],
-    input,
-    limits,
-    edit counts,
-    number => { output.push(number) },
-  ) catch fault {
-    return (output, "{fault.cause} at {text[fault.at..].cut('\n').0}")
+// Returns the numbers that the tool's own run writes, and how it ends, in words that don't depend
+// on the layout.
+fn behavior(text: Str, entry: Str, input: [Int], limits: Limits) -> (List<Int>, Text) {
+  ran = pipeline.run(text, entry, input, limits)
+  end = match ran.end {
+    :finished(summary) => "{summary.end.name} after {summary.blocks}"
+    :faulted(fault) => "{fault.cause} at {text[fault.at..].cut('\n').0}"
   }
 
-  (output, "{summary.end.name} after {summary.blocks}")
+  (ran.output, end)
 }
 
 test "on any input and limit, the old and new programs write the same and end the same way" (
   seed: u32,
 ) {
   given = samples.batch(seed)
-  written = rewritten(given.text, recorded(given))
+  written = rewritten(given.text, profile_of(given))
   var rng = random.new(seed ^ 1)
-  for (entry, _, _) in written.costs {
+  for row in written.rows {
     input = random_input(edit rng)
     limits = Limits {
       blocks: samples.random_limit(edit rng),
@@ -263,7 +226,8 @@ test "on any input and limit, the old and new programs write the same and end th
       addresses: rng.below(6),
     }
 
-    expect outcome(written.text, entry, input, limits) == outcome(given.text, entry, input, limits)
+    expect behavior(written.text, row.function, input, limits)
+      == behavior(given.text, row.function, input, limits)
   }
 }
 
@@ -312,8 +276,8 @@ test "the jumps that a function saves pay for as many of its rare blocks as they
   }
 
   written = rewritten("{code}end:\n  jmp end\n", "{counts}end: left 9", 1)
-  (_, before, after) = written.costs[0]
-  expect after.taken_jumps == before.taken_jumps - calls % 2
+  row = written.rows[0]
+  expect row.after.taken_jumps == row.before.taken_jumps - calls % 2
   expect emulator.lines_of(written.text).count(line => line.is_cold and line.words.is_empty())
     == calls / 2
 }
@@ -327,17 +291,17 @@ test "with `--rare`, the program does the same, and the report has its real cost
   given = samples.batch(seed)
   var rng = random.new(seed)
   threshold = samples.random_threshold(edit rng)
-  written = rewritten(given.text, recorded(given), threshold)
+  written = rewritten(given.text, profile_of(given), threshold)
   expect contents(written.text) == contents(given.text)
   old_runs = given.runs_of(given.text)
   new_runs = given.runs_of(written.text)
   expect new_runs.map(run => (run.visited, run.output, run.end))
     == old_runs.map(run => (run.visited, run.output, run.end))
-  for (function, before, after) in written.costs {
-    expect before.taken_jumps == old_runs.sum(run => run.taken_jumps.get(function) else 0)
-    expect after.taken_jumps == new_runs.sum(run => run.taken_jumps.get(function) else 0)
-    expect after.taken_jumps <= before.taken_jumps
-    expect after.hot_bytes == real_cost(written.text, [], function).hot_bytes
+  for row in written.rows {
+    expect row.before.taken_jumps == old_runs.sum(run => run.taken_jumps.get(row.function) else 0)
+    expect row.after.taken_jumps == new_runs.sum(run => run.taken_jumps.get(row.function) else 0)
+    expect row.after.taken_jumps <= row.before.taken_jumps
+    expect row.after.hot_bytes == real_cost(written.text, [], row.function).hot_bytes
   }
 
   for line in emulator.lines_of(written.text) {
@@ -356,7 +320,7 @@ test "for any counts, `--rare` moves only rare blocks, keeps their order and add
     threshold = samples.random_threshold(edit rng)
     written = rewritten(given.text, counts, threshold)
     expect emulator.run(written.text, given.input, max_blocks).visited == given.run.visited
-    expect written.costs.all(costs => costs.2.taken_jumps <= costs.1.taken_jumps)
+    expect written.rows.all(row => row.after.taken_jumps <= row.before.taken_jumps)
 
     ran = plain.what_ran(given.text, counts)
     rare = plain.rare(given.text, counts, threshold)
@@ -467,10 +431,10 @@ test "`--rare` changes the hot area of a function that was all hot only to make 
   for counts in [given.profile, samples.random_counts(edit rng, given.text)] {
     without = rewritten(given.text, counts)
     written = rewritten(given.text, counts, samples.random_threshold(edit rng))
-    for at, (function, _, after) in written.costs {
-      if lines.any(line => line.function == function and line.is_cold) { continue }
-      expect after.hot_bytes < without.costs[at].2.hot_bytes
-        or hot_lines(written.text, function) == hot_lines(without.text, function)
+    for at, row in written.rows {
+      if lines.any(line => line.function == row.function and line.is_cold) { continue }
+      expect row.after.hot_bytes < without.rows[at].after.hot_bytes
+        or hot_lines(written.text, row.function) == hot_lines(without.text, row.function)
     }
   }
 }
