@@ -16,7 +16,7 @@ pub const tiny_report = """
 pub const partly_cold = "fn main/start:/  in r1/  bge r1, r0, positive/negative:/  ret//"
   + "cold//fn main/positive:/  out r1/  ret//"
 
-// The machine starts with that program in in.s, its profile in counts, and an old out.s.
+// The machine starts with `tiny_program` in in.s, its profile in counts, and an old out.s.
 pub fn with_tool(scene: fn()) {
   files: List<(Str, Str)> = [("in.s", tiny_program), ("counts", "fn f 1"), ("out.s", "old")]
   scenarios.run(main.main, autostart: false, files: files.map(x => (x.0, x.1.bytes)), scene)
