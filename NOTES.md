@@ -54,7 +54,6 @@ None.
 - A block's label and instructions are copied as they are, with the comments and line endings among
   them. Branches and jumps are written anew, and their comments and all other comments are dropped.
 - Lines end in LF or CR LF. A CR with more text after it on its line is refused, even in a comment.
-- The output can't be one of the inputs.
 - What a command prints goes to standard error if its output is /dev/stdout or /dev/fd/1, whatever
   standard output is. So it does for any other name of the same file or pipe, but not of a terminal
   or /dev/null.

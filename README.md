@@ -1,30 +1,73 @@
 # hotpath
 
-Reorders the blocks of each function in a program, by counts of how its branches went, so that the
-common paths run straight through. It joins blocks into chains along the busiest edges, flips
-branches and adds or drops jumps to suit, and moves blocks that never ran to a distant, cold area.
-It can move [those that hardly ever ran](#moving-rare-blocks) there too, and get the counts by
-[running the program](#recording-a-profile).
+hotpath rearranges a program so that its common paths run straight through, with fewer jumps. It's
+for a performance engineer who has a program for the small invented machine that's
+[described below](#programs).
+
+It goes by a *profile*, which counts how often each branch went each way, and it can record one by
+running the program. In each function, it joins the *blocks*, which are straight runs of
+instructions, into chains along the busiest edges. It flips branches and adds or drops jumps to
+suit, and moves the blocks that never ran to a distant, *cold* area. It can move
+[those that hardly ever ran](#moving-rare-blocks) there too. The rest of the code is the *hot* area.
+
+It's proved that each block leads where it did in the new layout, and that no function takes more
+jumps by the profile. Reading and writing the text, and recording, are mostly only tested.
+[The last section](#whats-proved-and-whats-tested) has the details.
+
+## An example
+examples/sum.s adds up the numbers that it reads, and counts each multiple of 16 twice.
+examples/sum.in has the numbers 1 to 100. Run these commands from the top of the project. First,
+build the tool:
 
     stet build -o tmp/hotpath
-    tmp/hotpath examples/sum.s examples/sum.profile -o tmp/sum.s
 
-That writes the new program to tmp/sum.s, and prints the costs before and after:
+Record a profile, by running the program on that input:
 
+    $ tmp/hotpath record examples/sum.s examples/sum.in -o tmp/sum.profile
+    5386
+    examples/sum.in: halt, blocks 415, taken jumps 394
+
+Lay out the program by that profile. This writes the new program to tmp/sum.s, and reports the
+costs before and after:
+
+    $ tmp/hotpath examples/sum.s tmp/sum.profile -o tmp/sum.s
     function  taken jumps  after  change  hot bytes  after   change
-    main             3938   1002  -74.6%         64     56   -12.5%
+    main              394    102  -74.1%         64     56   -12.5%
     complain            0      0       =         16      0  -100.0%
     note                0      0       =          8      8        =
-    (total)          3938   1002  -74.6%         88     64   -27.3%
-
-With `-o /dev/stdout`, the program goes to standard output and the report to standard error.
+    (total)           394    102  -74.1%         88     64   -27.3%
 
 *Taken jumps* are the `jmp`s, and the branches whose conditions held, in the profiled runs. Calls
 and returns aren't counted. *Hot bytes* is the size of the code that isn't in the cold area.
 
-It exits with 1 for a mistake in the program, the profile or an input, with 2 for a wrong command
-line or a file that can't be read as UTF-8, with 3 if it couldn't write, and with 4 if a run faults.
-A closed pipe ends it quietly, with 141. A million blocks (50 MB) take about a second and 370 MB.
+To run the new program, record it and throw that profile away. It writes the same sum, and takes the
+102 jumps that the report said it would:
+
+    $ tmp/hotpath record tmp/sum.s examples/sum.in -o /dev/null
+    5386
+    examples/sum.in: halt, blocks 415, taken jumps 102
+
+## Laying out a program
+
+    hotpath PROGRAM PROFILE -o OUT [--rare N]
+
+With `-o /dev/stdout`, the new program goes to standard output and the report to standard error.
+
+Both this command and `record` exit with 1 for a mistake in the program, the profile or an input,
+with 2 for a wrong command line or a file that can't be read as UTF-8, with 3 if they couldn't
+write, and with 4 if a run faults. A closed pipe ends them quietly, with 141.
+
+## Limits
+- A profile that leaves out the function where the runs start sends that function cold, with no
+  warning, unless a block that ran calls it. So list it, as a recorded profile always does.
+- A run's limit counts blocks, and not instructions or time. At the default limit, an endless loop
+  of short blocks takes a second or two, but one of 100 instructions took 31 s. A run that keeps
+  using all of memory takes nearer ten seconds and 370 MB.
+- Laying out a million blocks (50 MB) takes about a second and 370 MB. With `--rare`, the search for
+  the blocks to move has taken nearly 5 s.
+- The output can't be one of the inputs, but it's compared with them only before the runs. So if its
+  name becomes a link to an input during a recording, that input is overwritten. A terminal or
+  /dev/null can't be both an input and the output either.
 
 ## Programs
 The machine has 16 registers of signed 64-bit numbers, r0 to r15. Each instruction takes 4 bytes,
@@ -63,6 +106,8 @@ function can have one part in each area. Names are made of ASCII letters, digits
     fn main 100             ; main was called 100 times
       start: blt 3 97       ; the condition of start's branch held 3 times, and failed 97 times
       negative: left 3      ; negative has no branch, and went on to the block it leads to 3 times
+
+You can [record](#recording-a-profile) a profile, or write one yourself, like examples/sum.profile.
 
 A branch can be listed by its opposite condition, as in `start: bge 97 3`, and `left` fits a block
 whether it jumps or runs on, so the same profile also fits the new program. `left` is refused for a
@@ -113,7 +158,7 @@ smaller, they all do. This never brings back a block that's already cold.
 
 **A function still never takes more jumps than it did,** counting those to, from and within the cold
 area. It may save fewer. If its rare blocks don't all move, a search moves some, as far as the
-jumps allow. It takes about 3 s for a million blocks, and tries these in turn:
+jumps allow. It tries these in turn:
 1. All the rare paths that are written out of line, so that the profiled runs only jumped into them,
    and jumped out or stopped. So an error path can go cold where the exit that it leads to can't.
 2. Stretches of rare blocks that run on into one another, beginning with those that look cheapest.
@@ -150,8 +195,7 @@ wraps, `div` rounds toward zero, and `rem` has its first operand's sign.
 
 It ends by `halt`, by a `ret` with no call to go back to, or at the `limit`: on entering its Nth
 block, before that block's first instruction. That block counts as having run, and the jump or call
-that led there is counted. Coming back from a call enters no block. N is 100,000,000 by default,
-which takes a second or two, or nearer ten seconds and 370 MB if the run keeps using all of memory.
+that led there is counted. Coming back from a call enters no block. N is 100,000,000 by default.
 
 **A run faults** on reaching any of these. The message names the line, the input and the cause.
 Later inputs aren't run, and no profile is written.
@@ -164,8 +208,31 @@ Later inputs aren't run, and no profile is written.
 blocks that some run entered, even with counts of 0, except those that end with `ret` or `halt`. So
 laying out by it estimates nothing, however the runs ended.
 
+## Working on it
+`stet prove --thorough` proves the claims, and `stet test --thorough --scripts` runs the tests and
+the scripts in test/. One of those, test/run.sh, needs util-linux's `script` command, which gives it
+a terminal. NOTES.md has the rules that must always hold, and the smaller ones that aren't here.
+
+The two commands are in src/commands/. Laying out goes on from src/rewrite.stet, and recording from
+src/interpreter.stet.
+
 ## What's proved, and what's tested
-The tool reads text into blocks and counts, chooses a layout for each function, and writes text.
+The tool reads text into blocks and counts, chooses a layout for each function, and writes text. The
+proofs are mostly about the middle step. They show this for every program and profile:
+- In the new layout, each block leads to the same block as before under the same conditions, and no
+  block is lost or doubled.
+- No function takes more jumps than it did, as the report counts them. If the profile is exact,
+  those are the jumps that the profiled runs really take.
+- The blocks that never ran, going by the profile, are cold. Without `--rare`, no others are.
+
+It's also proved that the tool saves nothing but its output, and only once it has accepted the files
+that it read.
+
+The rest is proved only in parts, or only tested. In particular, it's only tested that the files are
+read and written correctly, that a recorded profile is exact, that the old and new programs write
+the same numbers over a whole run, and that the new layout saves any jumps.
+
+### In detail
 
 **Proved for any program and profile** (src/rewrite.stet):
 - Whatever is in the registers, each block leads to the same block as before, and the function
@@ -221,11 +288,11 @@ src/instruction.stet):
 - A function's part of an area is written as its `fn` line and then, in the layout's order, each
   block's kept text and the branch and jump that the layout gives it.
 
-**Proved of files** (src/main.stet): the tool changes files by at most one save. That's to the
-output, after the files that it read have been accepted and the output has been found to be none of
-them. Laying out saves only if the profile lists a function, or the program has none. A recording
-runs nothing until its files have all been accepted. It saves only after as many runs as there are
-inputs, with no fault and no failure to print, and it succeeds just if that save does.
+**Proved of files** (src/main.stet and src/commands/): the tool changes files by at most one save.
+That's to the output, after the files that it read have been accepted and the output has been found
+to be none of them. Laying out saves only if the profile lists a function, or the program has none.
+A recording runs nothing until its files have all been accepted. It saves only after as many runs as
+there are inputs, with no fault and no failure to print, and it succeeds just if that save does.
 
 **Where the proofs stop.** They're about runs that don't panic, and don't show that a run ends.
 They take the machine to be what src/machine.stet, src/runs.stet and `Function.next` say it is.

@@ -41,6 +41,29 @@ help_is_printed() {
 }
 check help_is_printed
 
+# These are the commands in README.md's example, and what it says that they print.
+readme_example_runs() {
+  mkdir examples tmp
+  mv sum.s sum.in examples
+  {
+    "$PROGRAM" record examples/sum.s examples/sum.in -o tmp/sum.profile
+    "$PROGRAM" examples/sum.s tmp/sum.profile -o tmp/sum.s
+    "$PROGRAM" record tmp/sum.s examples/sum.in -o /dev/null
+  } > out
+  diff - out <<'END'
+5386
+examples/sum.in: halt, blocks 415, taken jumps 394
+function  taken jumps  after  change  hot bytes  after   change
+main              394    102  -74.1%         64     56   -12.5%
+complain            0      0       =         16      0  -100.0%
+note                0      0       =          8      8        =
+(total)           394    102  -74.1%         88     64   -27.3%
+5386
+examples/sum.in: halt, blocks 415, taken jumps 102
+END
+}
+check readme_example_runs
+
 example_is_laid_out() {
   expect_exit 0 "$PROGRAM" sum.s sum.profile -o new.s
   diff - out <<'END'
