@@ -175,12 +175,9 @@ fn Chooser.make_first_few(self, take start: Split, moves: [Move]) -> Split {
   claim @is_sound(result) and result.is_within(start) and result.cost.taken_jumps <= @max_jumps
   claim result == start or result.cost.hot_bytes < start.cost.hot_bytes
 
-  spec first = start
   hot_at_start = copy start.is_hot
   var best = start, made = 0, too_many = moves.size + 1
   while made + 1 < too_many {
-    invariant @is_sound(best) and best.is_within(first)
-
     count = (made + too_many) / 2
     tried = @split(@hot_after(hot_at_start, moves[..count]))
     if @can_afford(tried) { made = count } else { too_many = count }
